@@ -1,0 +1,20 @@
+# Notes
+
+## Open questions
+- **Should a list's spare capacity count as memory held?** Stet doesn't reveal a list's capacity,
+  and trimming it always copies. So `adopt` doesn't copy, and counts a buffer as its size. To keep a
+  short read honest, adopt the whole buffer and `trim` the handle, or use `copy_in`.
+- **Does "memory held" include bookkeeping?** Here it means the bytes of the backing buffers. The
+  tables of handles and buffers aren't counted. They're reused, and compaction doesn't grow them.
+
+## Rules that must always hold
+1. Compaction never changes the bytes that I see through any handle.
+2. Compaction never increases the memory held, never copies more than I allowed, and reports what
+   it really saved.
+3. Writing through one handle never alters another.
+4. A buffer that's lent to me stays put, and unchanged, until I return it.
+5. Cutting, joining and comparing give the answers that plain byte strings would, without copying
+   any bytes.
+6. A byte that several handles see is counted once, and a buffer that nobody sees is freed.
+
+## Other rules
