@@ -1,0 +1,53 @@
+// The backing buffers, each with a count of the pieces that refer to it.
+
+internal type BufferId = distinct Int
+
+// A run of bytes in one buffer. It's never empty, so whatever keeps a buffer alive sees some of it.
+internal data Piece { buffer: BufferId, start: Size, size: Size } where size > 0
+
+type Buffer { bytes: List<u8>, references: Size }
+
+internal type Buffers {
+  // A vacant entry has no bytes and no references.
+  entries: List<Buffer> = [],
+  vacant: List<BufferId> = [],
+  pub readonly bytes_held: Size = 0,
+}
+
+internal fn Buffers.new() -> Buffers { Buffers {} }
+
+// How many buffers are alive.
+internal fn Buffers.count(self) -> Size { @entries.size - @vacant.size }
+
+// Stores a buffer, and returns its one reference.
+internal fn Buffers.add(edit self, take bytes: List<u8>) -> Piece {
+  require bytes.size > 0
+
+  size = bytes.size
+  @bytes_held += size
+  buffer = Buffer { bytes, references: 1 }
+  if @vacant.pop() is some(id) {
+    @entries[Int(id)] = buffer
+    return Piece { buffer: id, start: 0, size }
+  }
+
+  @entries.push(buffer)
+  Piece { buffer: BufferId(@entries.size - 1), start: 0, size }
+}
+
+internal fn Buffers.view(self, piece: Piece) -> [u8] {
+  @entries[Int(piece.buffer)].bytes[piece.start..piece.start + piece.size]
+}
+
+internal fn Buffers.retain(edit self, id: BufferId) { @entries[Int(id)].references += 1 }
+
+// Gives up one reference, and frees the buffer if that was the last.
+internal fn Buffers.release(edit self, id: BufferId) {
+  edit buffer = @entries[Int(id)]
+  buffer.references -= 1
+  if buffer.references == 0 {
+    @bytes_held -= buffer.bytes.size
+    buffer.bytes = []
+    @vacant.push(id)
+  }
+}
