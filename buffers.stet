@@ -5,6 +5,14 @@ internal type BufferId = distinct Int
 // A run of bytes in one buffer. It's never empty, so whatever keeps a buffer alive sees some of it.
 internal data Piece { buffer: BufferId, start: Size, size: Size } where size > 0
 
+internal fn Piece.end(self) -> Int { @start + @size }
+
+internal fn Piece.part(self, offset: Size, size: Size) -> Piece {
+  require size > 0, offset + size <= @size
+
+  Piece { buffer: @buffer, start: @start + offset, size }
+}
+
 type Buffer { bytes: List<u8>, references: Size }
 
 internal type Buffers {
@@ -36,7 +44,7 @@ internal fn Buffers.add(edit self, take bytes: List<u8>) -> Piece {
 }
 
 internal fn Buffers.view(self, piece: Piece) -> [u8] {
-  @entries[Int(piece.buffer)].bytes[piece.start..piece.start + piece.size]
+  @entries[Int(piece.buffer)].bytes[piece.start..piece.end()]
 }
 
 internal fn Buffers.retain(edit self, id: BufferId) { @entries[Int(id)].references += 1 }
