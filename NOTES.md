@@ -18,3 +18,4 @@
 6. A byte that several handles see is counted once, and a buffer that nobody sees is freed.
 
 ## Other rules
+- A call that fails with `OutOfRange` changes nothing.

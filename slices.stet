@@ -50,6 +50,56 @@ pub fn Pool.release(edit self, take handle: Handle) {
   @unregister(take handle).release(edit @buffers)
 }
 
+// Returns another handle to the same bytes.
+pub fn Pool.share(edit self, handle: Handle) -> Handle { @share_part(handle, 0, handle.size) }
+
+// Returns a new handle to the bytes from `start` up to `end`.
+pub fn Pool.slice(edit self, handle: Handle, start: Int, end: Int) -> Handle fails OutOfRange {
+  check_range(handle, start, end)
+  @share_part(handle, start, end - start)
+}
+
+// Narrows a handle to its bytes from `start` up to `end`.
+pub fn Pool.trim(edit self, edit handle: Handle, start: Int, end: Int) fails OutOfRange {
+  check_range(handle, start, end)
+  edit rope = @ropes[@slot_of(handle)]
+  rope.drop_front(edit @buffers, start)
+  rope.drop_back(edit @buffers, handle.size - end)
+  handle.size = end - start
+}
+
+// Cuts a string in two. Returns the bytes before `at`, and leaves the rest in `handle`.
+pub fn Pool.split_to(edit self, edit handle: Handle, at: Int) -> Handle fails OutOfRange {
+  front = @slice(handle, 0, at)
+  @trim(edit handle, at, handle.size)
+  front
+}
+
+// Cuts a string in two. Returns the bytes from `at` on, and leaves the rest in `handle`.
+pub fn Pool.split_off(edit self, edit handle: Handle, at: Int) -> Handle fails OutOfRange {
+  back = @slice(handle, at, handle.size)
+  @trim(edit handle, 0, at)
+  back
+}
+
+// Adds `back` to the end of `handle`, and uses it up.
+pub fn Pool.append(edit self, edit handle: Handle, take back: Handle) {
+  slot = @slot_of(handle)
+  size = handle.size + back.size
+  rope = @unregister(take back)
+  @ropes[slot].append(edit @buffers, take rope)
+  handle.size = size
+}
+
+// Returns a new handle to one string followed by another. To build a long string, use `append`,
+// which doesn't go through all of its pieces each time.
+pub fn Pool.join(edit self, front: Handle, back: Handle) -> Handle {
+  var joined = @share(front)
+  tail = @share(back)
+  @append(edit joined, take tail)
+  joined
+}
+
 // Returns the byte at a position, or none if that's outside the string.
 pub fn Pool.get(self, handle: Handle, at: Int) -> u8? {
   rope = @ropes[@slot_of(handle)]
@@ -89,6 +139,15 @@ pub fn Pool.bytes_held(self) -> Size { @buffers.bytes_held }
 
 // How many handles haven't been released. If this only grows, the program is dropping some.
 pub fn Pool.handle_count(self) -> Size { @ropes.size - @vacant_slots.size }
+
+fn check_range(handle: Handle, start: Int, end: Int) fails OutOfRange {
+  if not 0 <= start <= end <= handle.size { fail OutOfRange { start, end, size: handle.size } }
+}
+
+fn Pool.share_part(edit self, handle: Handle, start: Size, size: Size) -> Handle {
+  rope = @ropes[@slot_of(handle)].slice(edit @buffers, start, size)
+  @register(take rope, size)
+}
 
 fn Pool.slot_of(self, handle: Handle) -> Size {
   if handle.pool_id != @id { panic("this handle belongs to another pool") }

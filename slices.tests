@@ -43,3 +43,54 @@ test "a handle is refused by another pool" {
   sim.allow_panics(1)
   expect tasks.isolated(() => read_through_the_wrong_pool()) fails tasks.StopReport { .. }
 }
+
+test "a small slice keeps its whole buffer alive, and an empty one doesn't" {
+  var pool = Pool.new()
+  line = pool.copy_in("GET /index.html")
+  path = pool.slice(line, 4, 10)
+  nothing = pool.slice(line, 4, 4)
+  pool.release(line)
+  expect pool.text(path) == "/index" and pool.bytes_held() == 15
+
+  pool.release(path)
+  expect pool.bytes_held() == 0 and nothing.size == 0
+}
+
+test "a string can be split from either end, and joined in another order" {
+  var pool = Pool.new()
+  var middle = pool.copy_in("one two three")
+  first = pool.split_to(edit middle, 3)
+  var last = pool.split_off(edit middle, 5)
+  expect (pool.text(first), pool.text(middle), pool.text(last)) == ("one", " two ", "three")
+
+  pool.append(edit last, middle)
+  joined = pool.join(last, first)
+  expect pool.text(joined) == "three two one" and pool.text(last) == "three two "
+  expect pool.bytes_held() == 13
+}
+
+test "a range outside the string is refused, and nothing changes" {
+  (start, end) = each((-1, 2), (3, 2), (0, 6), (Int.min_value(), Int.max_value()))
+  var pool = Pool.new()
+  var word = pool.copy_in("heron")
+  expect pool.slice(word, start, end) fails OutOfRange { size: 5, .. }
+  expect pool.trim(edit word, start, end) fails OutOfRange { size: 5, .. }
+  expect pool.split_to(edit word, 6) fails OutOfRange { start: 0, end: 6, size: 5 }
+  expect pool.split_off(edit word, -1) fails OutOfRange { start: -1, end: 5, size: 5 }
+  expect pool.text(word) == "heron" and word.size == 5 and pool.handle_count() == 1
+}
+
+test "cutting and joining copy no bytes" {
+  var pool = Pool.new()
+  var big = pool.adopt(List.filled(100_000, u8(1)))
+  allocated = sim.bytes_allocated(() => {
+    front = pool.split_to(edit big, 30_000)
+    back = pool.split_off(edit big, 30_000)
+    var joined = pool.join(back, front)
+    pool.append(edit joined, pool.share(big))
+    pool.trim(edit joined, 1, 99_999)
+    _ = pool.slice(joined, 1, 99_000)
+  })
+
+  expect allocated < 2000 and pool.bytes_held() == 100_000
+}
