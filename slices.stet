@@ -20,6 +20,8 @@ pub unique type Pool {
   vacant_slots: List<Size> = [],
 }
 
+pub type Order = less | equal | greater
+
 // The bytes from `start` up to `end` were asked of a string that has `size` bytes.
 pub data OutOfRange { start: Int, end: Int, size: Size }
 
@@ -100,6 +102,48 @@ pub fn Pool.join(edit self, front: Handle, back: Handle) -> Handle {
   joined
 }
 
+// Orders two strings byte by byte. A string comes before any longer one that starts with it.
+pub fn Pool.compare(self, a: Handle, b: Handle) -> Order {
+  var left = @chunks(a), right = @chunks(b)
+  var xs = left.next(), ys = right.next()
+  while xs is some(x) and ys is some(y) {
+    size = min(x.size, y.size)
+    if x[..size] != y[..size] {
+      return if x[..size].less(y[..size]) { :less } else { :greater }
+    }
+
+    xs = if size < x.size { x[size..] } else { left.next() }
+    ys = if size < y.size { y[size..] } else { right.next() }
+  }
+
+  if a.size < b.size { :less } else if a.size > b.size { :greater } else { :equal }
+}
+
+// Whether two strings have the same bytes, however they were cut and joined.
+pub fn Pool.equals(self, a: Handle, b: Handle) -> Bool {
+  @check_owner(a)
+  @check_owner(b)
+  a.size == b.size and @compare(a, b) == :equal
+}
+
+// Whether a string has just these bytes.
+pub fn Pool.equals_bytes(self, handle: Handle, bytes: [u8]) -> Bool {
+  var rest = bytes
+  for chunk in @chunks(handle) { rest = rest.strip_prefix(chunk) else return false }
+  rest.is_empty()
+}
+
+// Returns the position of the first byte that has this value, such as a delimiter to cut at.
+pub fn Pool.find(self, handle: Handle, byte: u8) -> Size? {
+  var passed = 0
+  for chunk in @chunks(handle) {
+    if chunk.find(byte) is some(at) { return passed + at }
+    passed += chunk.size
+  }
+
+  none
+}
+
 // Returns the byte at a position, or none if that's outside the string.
 pub fn Pool.get(self, handle: Handle, at: Int) -> u8? {
   rope = @ropes[@slot_of(handle)]
@@ -149,8 +193,12 @@ fn Pool.share_part(edit self, handle: Handle, start: Size, size: Size) -> Handle
   @register(take rope, size)
 }
 
-fn Pool.slot_of(self, handle: Handle) -> Size {
+fn Pool.check_owner(self, handle: Handle) {
   if handle.pool_id != @id { panic("this handle belongs to another pool") }
+}
+
+fn Pool.slot_of(self, handle: Handle) -> Size {
+  @check_owner(handle)
   handle.slot
 }
 

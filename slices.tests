@@ -94,3 +94,49 @@ test "cutting and joining copy no bytes" {
 
   expect allocated < 2000 and pool.bytes_held() == 100_000
 }
+
+// Makes a string that's in a separate buffer after each |.
+fn Pool.pieced(edit self, parts: Str) -> Handle {
+  var handle = @copy_in("")
+  for part in parts.split('|') {
+    next = @copy_in(part)
+    @append(edit handle, next)
+  }
+
+  handle
+}
+
+test "comparing goes by the bytes, wherever the seams are" {
+  samples = ["", "a", "ab", "a|b", "abc", "a|bc", "ab|c", "a|b|d", "b", "b|a", "é", "a|é"]
+  var pool = Pool.new()
+  for x in samples {
+    for y in samples {
+      a = pool.pieced(x)
+      b = pool.pieced(y)
+      (plain_a, plain_b) = (x.replace("|", ""), y.replace("|", ""))
+      expect (pool.compare(a, b) == :less) == (plain_a < plain_b)
+      expect (pool.compare(a, b) == :greater) == (plain_a > plain_b)
+      expect pool.equals(a, b) == (plain_a == plain_b)
+      expect pool.equals_bytes(a, plain_b) == (plain_a == plain_b)
+    }
+  }
+}
+
+test "a byte is found in any piece" {
+  var pool = Pool.new()
+  line = pool.pieced("ke|y=va|l=")
+  expect pool.find(line, 'k') == 0 and pool.find(line, '=') == 3 and pool.find(line, 'l') == 6
+  expect pool.find(line, '?') is none
+}
+
+test "comparing allocates nothing" {
+  var pool = Pool.new()
+  a = pool.pieced("ab|cd|ef")
+  b = pool.pieced("abc|def")
+  var are_equal = false
+  allocated = sim.bytes_allocated(() => {
+    are_equal = pool.equals(a, b) and pool.equals_bytes(a, "abcdef")
+  })
+
+  expect are_equal and allocated == 0
+}
