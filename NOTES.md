@@ -19,3 +19,6 @@
 
 ## Other rules
 - A call that fails with `OutOfRange` changes nothing.
+- A write overwrites, and never grows a string. It copies each piece that it touches whose buffer
+  has any other reference, even one that sees none of the written bytes, so it can raise the memory
+  held.

@@ -59,3 +59,20 @@ internal fn Buffers.release(edit self, id: BufferId) {
     @vacant.push(id)
   }
 }
+
+// Overwrites part of a piece, and returns the piece to use in its place. Unless it's the only
+// reference to its buffer, it first moves to a copy, so that no other piece sees the change.
+internal fn Buffers.write(edit self, piece: Piece, offset: Size, bytes: [u8]) -> Piece {
+  require offset + bytes.size <= piece.size
+
+  var target = piece
+  if @entries[Int(piece.buffer)].references > 1 {
+    private = copy @view(piece)
+    target = @add(take private)
+    @release(piece.buffer)
+  }
+
+  start = target.start + offset
+  @entries[Int(target.buffer)].bytes[start..start + bytes.size].copy_from(bytes)
+  target
+}

@@ -92,6 +92,26 @@ internal fn Rope.release(take self, edit buffers: Buffers) {
   for index in 0..@piece_count() { buffers.release(@piece(index).buffer) }
 }
 
+internal fn Rope.write(edit self, edit buffers: Buffers, at: Size, bytes: [u8]) {
+  var rest = bytes
+  var (index, offset) = @locate(at)
+  while not rest.is_empty() {
+    piece = @piece(index)
+    size = min(piece.size - offset, rest.size)
+    @repoint(index, buffers.write(piece, offset, rest[..size]))
+    rest = rest[size..]
+    index += 1
+    offset = 0
+  }
+}
+
+// Records that a piece's bytes are now somewhere else. The caller moves its reference.
+internal fn Rope.repoint(edit self, index: Int, piece: Piece) {
+  require piece.size == @piece(index).size
+
+  if edit self is :chain(links) { links[index].piece = piece } else { self = :single(piece) }
+}
+
 // Moves the pieces of the rope that has fewer, so building a string from either end is linear.
 internal fn Rope.append(edit self, edit buffers: Buffers, take other: Rope) {
   var back = take other

@@ -102,6 +102,14 @@ pub fn Pool.join(edit self, front: Handle, back: Handle) -> Handle {
   joined
 }
 
+// Overwrites a string's bytes from `at` on. No other handle sees the change, since each piece that
+// it touches is first copied if its buffer is shared.
+pub fn Pool.write(edit self, edit handle: Handle, at: Int, bytes: [u8]) fails OutOfRange {
+  check_range(handle, at, at)  // This comes first, so that the sum below can't overflow.
+  check_range(handle, at, at + bytes.size)
+  @ropes[@slot_of(handle)].write(edit @buffers, at, bytes)
+}
+
 // Orders two strings byte by byte. A string comes before any longer one that starts with it.
 pub fn Pool.compare(self, a: Handle, b: Handle) -> Order {
   var left = @chunks(a), right = @chunks(b)

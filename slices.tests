@@ -140,3 +140,43 @@ test "comparing allocates nothing" {
 
   expect are_equal and allocated == 0
 }
+
+test "a write isn't seen through any other handle" {
+  var pool = Pool.new()
+  var word = pool.copy_in("heron")
+  twin = pool.share(word)
+  var tail = pool.slice(word, 2, 5)
+  pool.write(edit word, 0, "ba")
+  pool.write(edit tail, 1, "a")
+  expect (pool.text(word), pool.text(twin), pool.text(tail)) == ("baron", "heron", "ran")
+}
+
+test "a write to a string that repeats its own bytes changes only one place" {
+  var pool = Pool.new()
+  half = pool.copy_in("murk")
+  var twice = pool.join(half, half)
+  pool.release(half)
+  pool.write(edit twice, 3, "-p")
+  expect pool.text(twice) == "mur-purk"
+}
+
+test "a write copies only the shared pieces that it touches, and only once" {
+  var pool = Pool.new()
+  var line = pool.pieced("abc|defg|hi")
+  expect sim.bytes_allocated(() => pool.write(edit line, 2, "CDEFGH")) == 0
+
+  _ = pool.share(line)
+  pool.write(edit line, 8, "")
+  expect pool.bytes_held() == 9
+  pool.write(edit line, 4, "e")
+  pool.write(edit line, 5, "f")
+  expect pool.text(line) == "abCDefGHi" and pool.bytes_held() == 9 + 4
+}
+
+test "a write that doesn't fit changes nothing" {
+  var pool = Pool.new()
+  var word = pool.copy_in("heron")
+  at = each(-1, 4, 6, Int.min_value(), Int.max_value())
+  expect pool.write(edit word, at, "xy") fails OutOfRange { size: 5, .. }
+  expect pool.text(word) == "heron"
+}
