@@ -13,7 +13,39 @@ internal fn Piece.part(self, offset: Size, size: Size) -> Piece {
   Piece { buffer: @buffer, start: @start + offset, size }
 }
 
-type Buffer { bytes: List<u8>, references: Size }
+// Lending freezes a buffer and writing thaws it, and both just move its list. Buffers aren't always
+// frozen because on some targets every edit of a Frozen copies all of it.
+type Storage = editable(List<u8>) | frozen(Frozen<List<u8>>)
+
+fn Storage.bytes(self) -> [u8] {
+  match self {
+    :editable(bytes) => bytes
+    :frozen(bytes) => bytes.value
+  }
+}
+
+fn Storage.freeze(edit self) -> Frozen<List<u8>> {
+  frozen = match replace(edit self, :editable([])) {
+    :editable(bytes) => Frozen.of(bytes)
+    :frozen(bytes) => bytes
+  }
+
+  self = :frozen(frozen)
+  frozen
+}
+
+fn Storage.overwrite(edit self, start: Size, with_bytes: [u8]) {
+  var bytes = match replace(edit self, :editable([])) {
+    :editable(list) => list
+    :frozen(list) => list.into_owned()
+  }
+
+  bytes[start..start + with_bytes.size].copy_from(with_bytes)
+  self = :editable(take bytes)
+}
+
+// Each loan also holds one of the references.
+type Buffer { storage: Storage, references: Size, loans: Size = 0 }
 
 internal type Buffers {
   // A vacant entry has no bytes and no references.
@@ -33,7 +65,7 @@ internal fn Buffers.add(edit self, take bytes: List<u8>) -> Piece {
 
   size = bytes.size
   @bytes_held += size
-  buffer = Buffer { bytes, references: 1 }
+  buffer = Buffer { storage: :editable(bytes), references: 1 }
   if @vacant.pop() is some(id) {
     @entries[Int(id)] = buffer
     return Piece { buffer: id, start: 0, size }
@@ -44,7 +76,7 @@ internal fn Buffers.add(edit self, take bytes: List<u8>) -> Piece {
 }
 
 internal fn Buffers.view(self, piece: Piece) -> [u8] {
-  @entries[Int(piece.buffer)].bytes[piece.start..piece.end()]
+  @entries[Int(piece.buffer)].storage.bytes()[piece.start..piece.end()]
 }
 
 internal fn Buffers.retain(edit self, id: BufferId) { @entries[Int(id)].references += 1 }
@@ -54,8 +86,8 @@ internal fn Buffers.release(edit self, id: BufferId) {
   edit buffer = @entries[Int(id)]
   buffer.references -= 1
   if buffer.references == 0 {
-    @bytes_held -= buffer.bytes.size
-    buffer.bytes = []
+    @bytes_held -= buffer.storage.bytes().size
+    buffer.storage = :editable([])
     @vacant.push(id)
   }
 }
@@ -72,7 +104,16 @@ internal fn Buffers.write(edit self, piece: Piece, offset: Size, bytes: [u8]) ->
     @release(piece.buffer)
   }
 
-  start = target.start + offset
-  @entries[Int(target.buffer)].bytes[start..start + bytes.size].copy_from(bytes)
+  @entries[Int(target.buffer)].storage.overwrite(target.start + offset, bytes)
   target
 }
+
+// Returns a buffer's own memory, and keeps it in place until the matching `end_loan`. The caller
+// has to hold a reference for that long.
+internal fn Buffers.start_loan(edit self, id: BufferId) -> Frozen<List<u8>> {
+  edit buffer = @entries[Int(id)]
+  buffer.loans += 1
+  buffer.storage.freeze()
+}
+
+internal fn Buffers.end_loan(edit self, id: BufferId) { @entries[Int(id)].loans -= 1 }

@@ -8,7 +8,7 @@ test "a buffer lives until its last reference goes" {
 
   buffers.release(piece.buffer)
   expect buffers.bytes_held == 0 and buffers.count() == 0
-  expect buffers.entries[0].bytes.is_empty()
+  expect buffers.entries[0].storage.bytes().is_empty()
 }
 
 test "a steady turnover of buffers needs no more entries" {

@@ -5,7 +5,9 @@
 
 pub module
 
-import ./buffers { Buffers }
+part loans
+
+import ./buffers { Buffers, Piece }
 import ./rope { Rope }
 
 // A byte string in a Pool. It can't be copied, so it can't be released twice or used afterward.
@@ -169,7 +171,7 @@ pub fn Pool.to_list(self, handle: Handle) -> List<u8> {
 }
 
 // Goes through a string's bytes where they lie, as slices that are never empty. These borrow the
-// pool, so it can't change in the meantime.
+// pool, so it can't change in the meantime. To read while it does, use `lend`.
 pub fn Pool.chunks(self, handle: Handle) -> Chunks {
   from self
 
@@ -189,7 +191,7 @@ pub Chunks is Iterator {
 // The total size of the backing buffers that are alive. This takes constant time.
 pub fn Pool.bytes_held(self) -> Size { @buffers.bytes_held }
 
-// How many handles haven't been released. If this only grows, the program is dropping some.
+// How many handles and loans are out. If this only grows, the program is dropping handles.
 pub fn Pool.handle_count(self) -> Size { @ropes.size - @vacant_slots.size }
 
 fn check_range(handle: Handle, start: Int, end: Int) fails OutOfRange {

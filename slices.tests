@@ -180,3 +180,34 @@ test "a write that doesn't fit changes nothing" {
   expect pool.write(edit word, at, "xy") fails OutOfRange { size: 5, .. }
   expect pool.text(word) == "heron"
 }
+
+fn Loan.text(self) -> Text { concat(@chunks()).utf8_lossy() }
+
+test "a loan outlasts writes to its handle, and the handle itself" {
+  var pool = Pool.new()
+  var line = pool.pieced("old| news")
+  loan = pool.lend(line)
+  pool.write(edit line, 0, "new") catch _ { panic("the write fits") }
+  expect pool.text(line) == "new news" and loan.text() == "old news"
+
+  pool.release(line)
+  expect loan.text() == "old news" and pool.bytes_held() == 8
+
+  pool.give_back(loan)
+  expect pool.bytes_held() == 0 and pool.handle_count() == 0
+}
+
+test "lending copies no bytes, and nor does a write after the loan is back" {
+  var pool = Pool.new()
+  var big = pool.adopt(List.filled(100_000, u8(1)))
+  allocated = sim.bytes_allocated(() => {
+    first = pool.lend(big)
+    second = pool.lend(big)
+    _ = first.chunks()
+    pool.give_back(first)
+    pool.give_back(second)
+    pool.write(edit big, 7, "x")
+  })
+
+  expect allocated < 2000 and pool.get(big, 7) == 'x'
+}
