@@ -56,8 +56,24 @@ internal type Buffers {
 
 internal fn Buffers.new() -> Buffers { Buffers {} }
 
-// How many buffers are alive.
-internal fn Buffers.count(self) -> Size { @entries.size - @vacant.size }
+// Every id is below this.
+internal fn Buffers.id_limit(self) -> Size { @entries.size }
+
+// The buffers that are alive.
+internal fn Buffers.ids(self) -> List<BufferId> {
+  var ids = List<BufferId>()
+  for id, buffer in @entries {
+    if buffer.references > 0 { ids.push(BufferId(id)) }
+  }
+
+  ids
+}
+
+internal fn Buffers.bytes(self, id: BufferId) -> [u8] { @entries[Int(id)].storage.bytes() }
+
+internal fn Buffers.references(self, id: BufferId) -> Size { @entries[Int(id)].references }
+
+internal fn Buffers.is_lent(self, id: BufferId) -> Bool { @entries[Int(id)].loans > 0 }
 
 // Stores a buffer, and returns its one reference.
 internal fn Buffers.add(edit self, take bytes: List<u8>) -> Piece {
@@ -76,7 +92,7 @@ internal fn Buffers.add(edit self, take bytes: List<u8>) -> Piece {
 }
 
 internal fn Buffers.view(self, piece: Piece) -> [u8] {
-  @entries[Int(piece.buffer)].storage.bytes()[piece.start..piece.end()]
+  @bytes(piece.buffer)[piece.start..piece.end()]
 }
 
 internal fn Buffers.retain(edit self, id: BufferId) { @entries[Int(id)].references += 1 }
@@ -98,7 +114,7 @@ internal fn Buffers.write(edit self, piece: Piece, offset: Size, bytes: [u8]) ->
   require offset + bytes.size <= piece.size
 
   var target = piece
-  if @entries[Int(piece.buffer)].references > 1 {
+  if @references(piece.buffer) > 1 {
     private = copy @view(piece)
     target = @add(take private)
     @release(piece.buffer)

@@ -5,10 +5,11 @@
 
 pub module
 
-part loans
+part compaction, loans
 
-import ./buffers { Buffers, Piece }
+import ./buffers { BufferId, Buffers, Piece }
 import ./rope { Rope }
+import ./sightings { Sighting, visible_size }
 
 // A byte string in a Pool. It can't be copied, so it can't be released twice or used afterward.
 // `Pool.share` makes another. Using it with any pool but its own panics.

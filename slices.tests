@@ -18,7 +18,7 @@ test "a handle reads back its bytes, and releasing it frees them" {
 test "an empty string has no chunks and no buffer" {
   var pool = Pool.new()
   empty = pool.adopt([])
-  expect pool.chunks(empty).count() == 0 and pool.buffers.count() == 0
+  expect pool.chunks(empty).count() == 0 and pool.buffers.ids().is_empty()
 }
 
 test "adopting a buffer doesn't copy it" {
@@ -210,4 +210,37 @@ test "lending copies no bytes, and nor does a write after the loan is back" {
   })
 
   expect allocated < 2000 and pool.get(big, 7) == 'x'
+}
+
+// Adopts a buffer of the bytes 0, 1, 2 and so on, and keeps only these ranges of it.
+fn Pool.keep(edit self, size: Size, ranges: [(Int, Int)]) -> List<Handle> {
+  whole = @adopt(List.filled_by(size, at => u8.wrap(at)))
+  kept = ranges.map(((start, end)) => @slice(whole, start, end))
+  @release(whole)
+  kept
+}
+
+test "bytes that overlap, nest or repeat are counted once" {
+  var pool = Pool.new()
+  _ = pool.keep(100, [(90, 100), (15, 30), (10, 20), (12, 14), (10, 20), (30, 31)])
+  _ = pool.keep(50, [])
+  _ = pool.keep(8, [(0, 8)])
+  expect pool.usage() == [
+    BufferUsage { size: 100, visible: 31, is_lent: false },
+    BufferUsage { size: 8, visible: 8, is_lent: false },
+  ]
+
+  expect pool.bytes_visible() == 39 and pool.bytes_held() == 108
+}
+
+test "bytes that only a loan sees are visible" {
+  var pool = Pool.new()
+  var word = pool.copy_in("heron")
+  pool.trim(edit word, 1, 3)
+  loan = pool.lend(word)
+  pool.release(word)
+  expect pool.usage() == [BufferUsage { size: 5, visible: 2, is_lent: true }]
+
+  pool.give_back(loan)
+  expect pool.usage().is_empty()
 }
