@@ -1,0 +1,28 @@
+// Takes a (cost, gain) for each buffer, and returns the positions of those that are chosen.
+fn chosen(buffers: [(Size, Size)], allowance: Size) -> List<Int> {
+  candidates = List.filled_by(buffers.size, at => {
+    Candidate { id: BufferId(at), cost: buffers[at].0, gain: buffers[at].1 }
+  })
+
+  choose(candidates, allowance).map(candidate => Int(candidate.id))
+}
+
+test "the best gain per byte goes first, and not the largest gain or the smallest cost" {
+  expect chosen([(100, 900), (1, 2), (10, 500)], 111) == [2, 0, 1]
+  expect chosen([(100, 900), (1, 2), (10, 500)], 10) == [2]
+}
+
+test "a buffer that doesn't fit is passed over for a worse one that does" {
+  expect chosen([(100, 900), (1, 2), (10, 500)], 109) == [2, 1]
+}
+
+test "a tie goes to the larger gain" { expect chosen([(1, 3), (2, 6)], 2) == [1] }
+
+test "ratios that a float would confuse are told apart" {
+  huge: Size = 1 << 55
+  expect chosen([(huge + 1, huge + 2), (huge, huge + 1)], huge + 1) == [1]
+}
+
+test "no allowance, or no candidates, makes an empty plan" {
+  expect chosen([(1, 9)], 0).is_empty() and chosen([], 9).is_empty()
+}
