@@ -133,3 +133,11 @@ internal fn Buffers.start_loan(edit self, id: BufferId) -> Frozen<List<u8>> {
 }
 
 internal fn Buffers.end_loan(edit self, id: BufferId) { @entries[Int(id)].loans -= 1 }
+
+// Swaps a buffer's memory for a smaller list. The caller then has to repoint every piece of it.
+internal fn Buffers.shrink(edit self, id: BufferId, take bytes: List<u8>) {
+  require not @is_lent(id), bytes.size < @bytes(id).size
+
+  @bytes_held -= @bytes(id).size - bytes.size
+  @entries[Int(id)].storage = :editable(take bytes)
+}

@@ -1,4 +1,5 @@
-// Reference-counted byte strings that split and join without copying.
+// Reference-counted byte strings that split and join without copying, with a compactor that finds
+// small survivors keeping large buffers alive.
 //
 // A Pool owns the backing buffers, and a Handle is one byte string in it. Give each handle back
 // with `release` when you're done with it. Dropping the pool frees everything.
@@ -8,8 +9,9 @@ pub module
 part compaction, loans
 
 import ./buffers { BufferId, Buffers, Piece }
+import ./plan { Candidate, choose }
 import ./rope { Rope }
-import ./sightings { Sighting, visible_size }
+import ./sightings { Sighting, pack, visible_size }
 
 // A byte string in a Pool. It can't be copied, so it can't be released twice or used afterward.
 // `Pool.share` makes another. Using it with any pool but its own panics.

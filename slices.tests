@@ -244,3 +244,48 @@ test "bytes that only a loan sees are visible" {
   pool.give_back(loan)
   expect pool.usage().is_empty()
 }
+
+test "compaction keeps every handle's bytes, and copies an overlap once" {
+  var pool = Pool.new()
+  kept = pool.keep(100, [(90, 93), (11, 14), (10, 12)])
+  joined = pool.join(kept[0], kept[2])
+  expect pool.compact(6) == Savings {}
+  expect pool.compact(7) == Savings { buffers_compacted: 1, bytes_copied: 7, bytes_freed: 93 }
+  expect pool.bytes_held() == 7
+  expect pool.to_list(kept[0]) == [90, 91, 92] and pool.to_list(kept[1]) == [11, 12, 13]
+  expect pool.to_list(joined) == [90, 91, 92, 10, 11]
+  expect pool.compact(1000) == Savings {}
+}
+
+test "the allowance goes to the buffers that free the most for each byte" {
+  var pool = Pool.new()
+  _ = pool.keep(1000, [(0, 500)])
+  _ = pool.keep(100, [(5, 10)])
+  _ = pool.keep(400, [(5, 15)])
+  expect "{pool.compact(12)}" == "freed 390 bytes by copying 10 from 1 buffer"
+  expect "{pool.compact(504)}" == "freed 95 bytes by copying 5 from 1 buffer"
+  expect pool.usage().map(buffer => buffer.size) == [1000, 5, 10]
+}
+
+test "handles that overlap after compaction still don't see each other's writes" {
+  var pool = Pool.new()
+  var kept = pool.keep(100, [(10, 13), (11, 14)])
+  _ = pool.compact(100)
+  pool.write(edit kept[0], 1, [0, 0])
+  expect pool.to_list(kept[0]) == [10, 0, 0] and pool.to_list(kept[1]) == [11, 12, 13]
+}
+
+test "a lent buffer stays put until its last loan is back" {
+  var pool = Pool.new()
+  kept = pool.keep(100, [(65, 67), (80, 81)])
+  _ = pool.keep(10, [(0, 5)])
+  first = pool.lend(kept[0])
+  second = pool.lend(kept[1])
+  expect pool.compact(1000).bytes_freed == 5
+
+  pool.give_back(second)
+  expect pool.compact(1000) == Savings {} and first.text() == "AB"
+
+  pool.give_back(first)
+  expect pool.compact(1000).bytes_freed == 97 and pool.text(kept[0]) == "AB"
+}
