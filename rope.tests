@@ -55,3 +55,9 @@ test "bytes are still found after a chain's positions wrap around" {
   rope.append(edit buffers, more)
   for at in 0..6 { expect rope.locate(at) == (at / 2, at % 2) }
 }
+
+test "a rope can be built from its back" {
+  var buffers = Buffers.new(), rope = Rope.empty
+  for part in ["def", "c", "ab"] { rope.push_front(buffers.add(copy part.bytes)) }
+  expect rope.parts(buffers) == ["ab", "c", "def"] and rope.locate(4) == (2, 1)
+}

@@ -80,6 +80,9 @@ test "a range outside the string is refused, and nothing changes" {
   expect pool.text(word) == "heron" and word.size == 5 and pool.handle_count() == 1
 }
 
+expect "{OutOfRange { start: 2, end: 9, size: 5 }}"
+  == "the range 2..9 isn't within a string of 5 bytes"
+
 test "cutting and joining copy no bytes" {
   var pool = Pool.new()
   var big = pool.adopt(List.filled(100_000, u8(1)))
