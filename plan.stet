@@ -14,10 +14,13 @@ internal fn choose(candidates: [Candidate], allowance: Size) -> List<Candidate> 
     result.has(candidate) or result.sum(chosen => chosen.cost) + candidate.cost > allowance
   }
 
-  var ranked = candidates.filter(candidate => candidate.cost <= allowance)
-  ranked.sort_with(is_better)
+  var affordable = candidates.filter(candidate => candidate.cost <= allowance)
+
+  // If they all fit, leaving them unsorted lets the caller go through memory in order.
+  if affordable.sum(candidate => candidate.cost) <= allowance { return affordable }
+  affordable.sort_with(is_better)
   var plan = List<Candidate>(), left = allowance
-  for candidate in ranked {
+  for candidate in affordable {
     if candidate.cost <= left {
       plan.push(candidate)
       left -= candidate.cost

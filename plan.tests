@@ -8,12 +8,16 @@ fn chosen(buffers: [(Size, Size)], allowance: Size) -> List<Int> {
 }
 
 test "the best gain per byte goes first, and not the largest gain or the smallest cost" {
-  expect chosen([(100, 900), (1, 2), (10, 500)], 111) == [2, 0, 1]
+  expect chosen([(100, 900), (1, 2), (10, 500)], 110) == [2, 0]
   expect chosen([(100, 900), (1, 2), (10, 500)], 10) == [2]
 }
 
 test "a buffer that doesn't fit is passed over for a worse one that does" {
   expect chosen([(100, 900), (1, 2), (10, 500)], 109) == [2, 1]
+}
+
+test "an allowance that covers every buffer takes them all" {
+  expect chosen([(100, 900), (1, 2), (10, 500)], 111).sorted() == [0, 1, 2]
 }
 
 test "a tie goes to the larger gain" { expect chosen([(1, 3), (2, 6)], 2) == [1] }

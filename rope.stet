@@ -33,6 +33,11 @@ internal fn Rope.locate(self, at: Size) -> (Size, Size) {
   :chain(links) = self else return (0, at)
   origin = links[0].position
   var low = 0, high = links.size
+
+  // Parsers cut at the ends, so those don't pay for a search.
+  if at < links[0].piece.size { return (0, at) }
+  if links[high - 1].position -% origin <= at { low = high - 1 }
+
   while high - low > 1 {
     middle = (low + high) / 2
     if links[middle].position -% origin <= at { low = middle } else { high = middle }
