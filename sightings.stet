@@ -46,8 +46,9 @@ internal fn pack(bytes: [u8], sightings: [Sighting], edit starts: List<Size>) ->
     invariant packed.size <= reached <= bytes.size and starts.size == done
     invariant packed.size == seen_below(sightings, reached)
     invariant every i in 0..done { sightings[i].end <= reached }
+
+    // The list only grows, so the sightings that are done stay right.
     invariant every i in 0..done { sees_the_same(sightings[i], bytes, packed, starts[i]) }
-    invariant every i in done..sightings.size { reached - sightings[i].start <= packed.size }
 
     // Whatever this sighting shares with earlier ones is at the end of what has been packed.
     invariant if done < sightings.size {
@@ -59,7 +60,6 @@ internal fn pack(bytes: [u8], sightings: [Sighting], edit starts: List<Size>) ->
     if sighting.end > reached {
       start = max(sighting.start, reached)
       proof gap_adds_nothing(sightings, reached, start)
-      proof seen_run_adds_its_size(sightings, start, sighting.end)
       packed.extend(bytes[start..sighting.end])
       reached = sighting.end
     }
