@@ -3,7 +3,8 @@ Reference-counted byte strings that split and join without copying, and a compac
 survivors keeping large buffers alive. If you keep twenty bytes from each large read, it gets you
 the rest of the memory back.
 
-Add it to a Stet project with `stet add PATH/TO/slices local/slices`. Then:
+Add it to a Stet project with `stet add PATH/TO/slices local/slices`, and put `may use Random` below
+its entry in package.stet. Each pool draws one number, to tell its handles from another's. Then:
 
 ```stet
 import local/slices { Pool }
@@ -49,7 +50,6 @@ buffers. `handle.size` is its length. Everything else is a method of the pool.
 - **Don't truncate a list before you adopt it.** The pool can't see spare capacity. Adopt the whole
   buffer, and `trim` the handle.
 - A range outside a string fails with `OutOfRange`.
-- The only port that it uses is `Random`, once for each pool, to tell its handles from another's.
 
 ## Speed
 Cutting and joining take time for each piece that they share, move or drop, and none for each byte.
@@ -77,7 +77,8 @@ In a release build, compacting those 8,192 reads took the process from 518 MiB r
 
 **Only tested,** mostly against plain lists over generated steps (tests/model.tests):
 - Finding a buffer's ranges, and pointing each handle at its packed bytes. So the whole rule that
-  compaction changes no handle's bytes, and the reported savings, rest on tests too.
+  compaction changes no handle's bytes rests on tests too, as do the bytes that it really copies and
+  the savings that it reports.
 - That the best buffers go first, and that lent ones are passed over.
 - Cutting, joining, comparing and reference counting, and that they copy no bytes.
 - That a write alters no other handle or loan.
