@@ -23,8 +23,8 @@
   has any other reference, even one that sees none of the written bytes, so it can raise the memory
   held.
 - Compaction moves all of a buffer's survivors or none, into one buffer of just their size. It ranks
-  buffers by bytes freed per byte copied, and a tie goes to the one that frees more. One that doesn't
-  fit in what's left of the allowance is passed over. Any saving counts, however small.
+  buffers by bytes freed per byte copied, and a tie goes to the one that frees more. One that
+  doesn't fit in what's left of the allowance is passed over. Any saving counts, however small.
 - While one buffer is being compacted, its old and new memory both exist. Rule 2 is about what's
   held once the call returns.
 - Lending any part of a buffer keeps all of that buffer in place.

@@ -19,7 +19,8 @@ pub data Savings { buffers_compacted: Size = 0, bytes_copied: Size = 0, bytes_fr
 Savings is Shown {
   fn text(self) -> Text {
     buffers = @buffers_compacted.with_noun("buffer", "buffers")
-    "freed {@bytes_freed.with_commas()} bytes by copying {@bytes_copied.with_commas()} from {buffers}"
+    (freed, copied) = (@bytes_freed.with_commas(), @bytes_copied.with_commas())
+    "freed {freed} bytes by copying {copied} from {buffers}"
   }
 }
 
