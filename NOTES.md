@@ -19,12 +19,14 @@
 
 ## Other rules
 - A call that fails with `OutOfRange` changes nothing.
+- Joining makes the two pieces at the seam into one if they're next to each other in one buffer.
 - A write overwrites, and never grows a string. It copies each piece that it touches whose buffer
   has any other reference, even one that sees none of the written bytes, so it can raise the memory
   held.
 - Compaction moves all of a buffer's survivors or none, into one buffer of just their size. It ranks
   buffers by bytes freed per byte copied, and a tie goes to the one that frees more. One that
-  doesn't fit in what's left of the allowance is passed over. Any saving counts, however small.
+  doesn't fit in what's left of the allowance is passed over. Any saving counts, however small. Of
+  two buffers with the same size and visible size, either may go first.
 - While one buffer is being compacted, its old and new memory both exist. Rule 2 is about what's
   held once the call returns.
 - Lending any part of a buffer keeps all of that buffer in place.

@@ -21,20 +21,36 @@ type Step =
   | give_back(Pick)
   | compact(Pick)
 
-// A byte of the model knows which read it came from, and where, so that overlaps can be counted.
-data Cell { value: u8, origin: Int, offset: Int }
+// A byte of the model knows where NOTES.md says that it lies, so the model can work out each
+// buffer's usage without asking the pool.
+data Cell { value: u8, buffer: Int, offset: Int, starts_piece: Bool }
 
 type World {
   pool: Pool,
   handles: List<Handle> = [],
   strings: List<List<Cell>> = [],
   lent_strings: List<List<Cell>> = [],
-  reads: Int = 0,
-  // The spec doesn't say how much a write copies, so after one, origins no longer name buffers.
-  has_written: Bool = false,
+  // Every buffer that there has been. The model never reuses a number.
+  buffer_sizes: List<Size> = [],
 }
 
 fn values(cells: [Cell]) -> List<u8> { cells.map(cell => cell.value) }
+
+fn cut(cells: [Cell], start: Int, end: Int) -> List<Cell> {
+  var part = copy cells[start..end]
+  if edit part.first() is some(first) { first.starts_piece = true }
+  part
+}
+
+fn joined(front: [Cell], back: [Cell]) -> List<Cell> {
+  var cells = copy front
+  cells.extend(back)
+  if front.last() is some(last) and back.first() is some(next) {
+    cells[front.size].starts_piece = (next.buffer, next.offset) != (last.buffer, last.offset + 1)
+  }
+
+  cells
+}
 
 fn range_in(size: Int, a: Pick, b: Pick) -> (Int, Int) {
   start = Int(a) % (size + 1)
@@ -43,15 +59,18 @@ fn range_in(size: Int, a: Pick, b: Pick) -> (Int, Int) {
 
 fn World.which(self, pick: Pick) -> Int { Int(pick) % @handles.size }
 
+fn World.cells(self) -> List<Cell> { @strings.flatten() + @lent_strings.flatten() }
+
 fn World.add(edit self, take handle: Handle, take cells: List<Cell>) {
   @handles.push(take handle)
   @strings.push(cells)
 }
 
 fn World.adopt(edit self, size: Int) {
-  @reads += 1
+  buffer = @buffer_sizes.size
+  @buffer_sizes.push(size)
   cells = List.filled_by(size, offset => {
-    Cell { value: u8.wrap(offset + @reads / 3), origin: @reads, offset }
+    Cell { value: u8.wrap(offset + buffer / 3), buffer, offset, starts_piece: offset == 0 }
   })
 
   handle = @pool.adopt(values(cells))
@@ -76,39 +95,39 @@ fn World.step(edit self, edit loans: List<Loan>, step: Step) {
       i = @which(pick)
       (start, end) = range_in(@strings[i].size, a, b)
       handle = @pool.slice(@handles[i], start, end)
-      @add(take handle, copy @strings[i][start..end])
+      @add(take handle, cut(@strings[i], start, end))
     }
     :trim(pick, a, b) => {
       i = @which(pick)
       (start, end) = range_in(@strings[i].size, a, b)
       @pool.trim(edit @handles[i], start, end)
-      @strings[i] = copy @strings[i][start..end]
+      @strings[i] = cut(@strings[i], start, end)
     }
     :split_to(pick, a) => {
       i = @which(pick)
       at = Int(a) % (@strings[i].size + 1)
       handle = @pool.split_to(edit @handles[i], at)
-      @add(take handle, copy @strings[i][..at])
-      @strings[i].remove_range(0, at)
+      @add(take handle, cut(@strings[i], 0, at))
+      @strings[i] = cut(@strings[i], at, @strings[i].size)
     }
     :split_off(pick, a) => {
       i = @which(pick)
       at = Int(a) % (@strings[i].size + 1)
       handle = @pool.split_off(edit @handles[i], at)
-      cells = @strings[i].split_off(at)
-      @add(take handle, cells)
+      @add(take handle, cut(@strings[i], at, @strings[i].size))
+      @strings[i] = cut(@strings[i], 0, at)
     }
     :append(pick, other) => if @handles.size > 1 {
       j = @which(other)
       (back, cells) = (@handles.remove(j), @strings.remove(j))
       i = @which(pick)
       @pool.append(edit @handles[i], take back)
-      @strings[i].append(cells)
+      @strings[i] = joined(@strings[i], cells)
     }
     :join(pick, other) => {
       (i, j) = (@which(pick), @which(other))
       handle = @pool.join(@handles[i], @handles[j])
-      @add(take handle, @strings[i] + @strings[j])
+      @add(take handle, joined(@strings[i], @strings[j]))
     }
     :compare(pick, other) => @compare(@which(pick), @which(other))
     :write(pick, a, b) => {
@@ -116,7 +135,7 @@ fn World.step(edit self, edit loans: List<Loan>, step: Step) {
       (start, end) = range_in(@strings[i].size, a, b)
       for edit cell in @strings[i][start..end] { cell.value = cell.value +% 101 }
       @pool.write(edit @handles[i], start, values(@strings[i][start..end]))
-      @has_written = true
+      if start < end { @copy_shared_pieces(i, start, end) }
     }
     :lend(pick) => {
       i = @which(pick)
@@ -132,6 +151,26 @@ fn World.step(edit self, edit loans: List<Loan>, step: Step) {
   }
 }
 
+// Gives each piece in a range a buffer of its own, if any other piece is in its buffer.
+fn World.copy_shared_pieces(edit self, i: Int, start: Int, end: Int) {
+  size = @strings[i].size
+  var from = 0
+  for to in 1..=size {
+    if to < size and not @strings[i][to].starts_piece { continue }
+    buffer = @strings[i][from].buffer
+    is_shared = @cells().count(cell => cell.starts_piece and cell.buffer == buffer) > 1
+    if is_shared and from < end and start < to {
+      for offset, edit cell in @strings[i][from..to] {
+        cell = Cell { ..cell, buffer: @buffer_sizes.size, offset }
+      }
+
+      @buffer_sizes.push(to - from)
+    }
+
+    from = to
+  }
+}
+
 fn World.compare(self, i: Int, j: Int) {
   (a, b) = (values(@strings[i]), values(@strings[j]))
   order: Order = if a < b { :less } else if a > b { :greater } else { :equal }
@@ -141,52 +180,90 @@ fn World.compare(self, i: Int, j: Int) {
   if b.last() is some(byte) { expect @pool.find(@handles[i], byte) == a.find(byte) }
 }
 
+// What the model expects of each buffer that anything sees.
+fn World.usage(self) -> Map<Int, BufferUsage> {
+  var seen = Map<Int, Set<Int>>(), usage = Map<Int, BufferUsage>()
+  for cell in @cells() { seen.get_or_insert(cell.buffer, Set()).add(cell.offset) }
+  lent = Set.of(@lent_strings.flatten().map(cell => cell.buffer))
+  for buffer, offsets in seen {
+    size = @buffer_sizes[buffer]
+    usage[buffer] = BufferUsage { size, visible: offsets.size, is_lent: lent.has(buffer) }
+  }
+
+  usage
+}
+
+// Keeps moving the buffer that frees the most per byte moved, among those that can be afforded.
 fn World.compact(edit self, allowance: Size) {
-  before = @pool.usage()
   held = @pool.bytes_held()
   savings = @pool.compact(allowance)
   expect savings.bytes_copied <= allowance and @pool.bytes_held() <= held
   expect savings.bytes_freed == held - @pool.bytes_held()
-  expect savings == expected_savings(before, allowance)
-  expect @pool.bytes_visible() == before.sum(buffer => buffer.visible)
-  expect @pool.usage().filter(buffer => buffer.is_lent) == before.filter(buffer => buffer.is_lent)
+
+  var expected = Savings {}, left = @usage()
+  left.retain((_, usage) => not usage.is_lent and usage.visible < usage.size)
+  loop {
+    left.retain((_, usage) => expected.bytes_copied + usage.visible <= allowance)
+    best = left.values().max_by(b => (F64(b.size) / F64(b.visible), b.size)) else break
+
+    // Nothing says which of two buffers goes first if they're just alike, so the pool may choose.
+    alike = left.keys().filter(buffer => left[buffer] == best)
+    buffer = alike[1..].first_where(other => @size_in_pool(other) < best.size) else alike[0]
+    left.swap_remove(buffer)
+    @pack(buffer)
+    expected.buffers_compacted += 1
+    expected.bytes_copied += best.visible
+    expected.bytes_freed += best.size - best.visible
+  }
+
+  expect savings == expected
 }
 
-// Keeps moving the buffer that frees the most per byte moved, among those that can be afforded.
-fn expected_savings(usage: [BufferUsage], allowance: Int) -> Savings {
-  var savings = Savings {}, left = usage.filter(b => not b.is_lent and b.visible < b.size)
-  loop {
-    left.retain(b => savings.bytes_copied + b.visible <= allowance)
-    at = left.find_max_by(b => (F64(b.size) / F64(b.visible), b.size)) else return savings
-    best = left.remove(at)
-    savings.buffers_compacted += 1
-    savings.bytes_copied += best.visible
-    savings.bytes_freed += best.size - best.visible
+// Finds the real size of a buffer that isn't lent, by lending one of its bytes for a moment.
+fn World.size_in_pool(edit self, buffer: Int) -> Size {
+  i = @strings.find_where(cells => cells.any(cell => cell.buffer == buffer)) else panic("it's seen")
+  at = @strings[i].find_where(cell => cell.buffer == buffer) else panic("it's in this string")
+  lent_before = lent_size(@pool)
+  byte = @pool.slice(@handles[i], at, at + 1) catch _ { panic("it's within the string") }
+  loan = @pool.lend(byte)
+  size = lent_size(@pool) - lent_before
+  @pool.give_back(loan)
+  @pool.release(byte)
+  size
+}
+
+fn lent_size(pool: Pool) -> Size { pool.usage().filter(b => b.is_lent).sum(b => b.size) }
+
+// Closes up the gaps between the bytes that are seen in a buffer.
+fn World.pack(edit self, buffer: Int) {
+  seen = Set.of(@cells().filter(cell => cell.buffer == buffer).map(cell => cell.offset))
+  @buffer_sizes[buffer] = seen.size
+  for edit cells in @strings {
+    for edit cell in cells {
+      if cell.buffer == buffer { cell.offset = seen.count(offset => offset < cell.offset) }
+    }
   }
+}
+
+fn in_order(usage: [BufferUsage]) -> List<BufferUsage> {
+  usage.sorted_by(buffer => (buffer.size, buffer.visible, buffer.is_lent))
 }
 
 fn World.check(self, loans: [Loan]) {
   for i, handle in @handles {
     bytes = values(@strings[i])
     expect handle.size == bytes.size and @pool.to_list(handle) == bytes
+    expect @pool.chunks(handle).count() == @strings[i].count(cell => cell.starts_piece)
     for at in [0, bytes.size / 2, bytes.size - 1] { expect @pool.get(handle, at) == bytes.get(at) }
   }
 
   for i, loan in loans { expect concat(loan.chunks()) == values(@lent_strings[i]) }
-  usage = @pool.usage()
   expect @pool.handle_count() == @handles.size + loans.size
+
+  usage = @usage().values()
+  expect in_order(@pool.usage()) == in_order(usage)
   expect @pool.bytes_held() == usage.sum(buffer => buffer.size)
-  expect usage.all(buffer => 0 < buffer.visible <= buffer.size)
-  if @has_written { return }
-
-  var seen = Map<Int, Set<Int>>()
-  for cell in @strings.flatten() + @lent_strings.flatten() {
-    seen.get_or_insert(cell.origin, Set()).add(cell.offset)
-  }
-
-  lent = Set.of(@lent_strings.flatten().map(cell => cell.origin))
-  expect usage.map(buffer => (Int(buffer.visible), buffer.is_lent)).sorted()
-    == seen.map((origin, offsets) => (offsets.size, lent.has(origin))).sorted()
+  expect @pool.bytes_visible() == usage.sum(buffer => buffer.visible)
 }
 
 fn run(steps: [Step]) {
