@@ -9,6 +9,15 @@ internal fn choose(candidates: [Candidate], allowance: Size) -> List<Candidate> 
   claim result.sum(chosen => chosen.cost) <= allowance
   claim every chosen in result { candidates.has(chosen) }
 
+  // No buffer is taken twice.
+  claim if are_distinct(candidates) { are_distinct(result) }
+
+  // A buffer never loses its place to a worse one. It's only left out if the chosen buffers that
+  // are at least as good leave no room for it.
+  claim every candidate in candidates {
+    result.has(candidate) or spent_ahead_of(candidate, result) + candidate.cost > allowance
+  }
+
   // Nothing is left out that the rest of the allowance would have paid for.
   claim every candidate in candidates {
     result.has(candidate) or result.sum(chosen => chosen.cost) + candidate.cost > allowance
@@ -18,9 +27,24 @@ internal fn choose(candidates: [Candidate], allowance: Size) -> List<Candidate> 
 
   // If they all fit, leaving them unsorted lets the caller go through memory in order.
   if affordable.sum(candidate => candidate.cost) <= allowance { return affordable }
+  spec unsorted = affordable
+  proof is_better_is_an_order(affordable)
   affordable.sort_with(is_better)
   var plan = List<Candidate>(), left = allowance
-  for candidate in affordable {
+  for done, candidate in affordable {
+    invariant left == allowance - plan.sum(chosen => chosen.cost) and left >= 0
+    invariant every chosen in plan {
+      any i in 0..done { affordable[i] == chosen }
+    }
+
+    invariant if are_distinct(affordable) { are_distinct(plan) }
+    invariant every i in 0..done {
+      plan.has(affordable[i])
+        or spent_ahead_of(affordable[i], plan) + affordable[i].cost > allowance
+    }
+
+    prove every chosen in plan { not outranks(candidate, chosen) }
+    prove spent_ahead_of(candidate, plan) == plan.sum(chosen => chosen.cost)
     if candidate.cost <= left {
       plan.push(candidate)
       left -= candidate.cost
@@ -32,6 +56,34 @@ internal fn choose(candidates: [Candidate], allowance: Size) -> List<Candidate> 
 
 // Compares gain per byte copied exactly, by cross-multiplying. A tie goes to the larger gain.
 fn is_better(a: Candidate, b: Candidate) -> Bool {
+  claim result == outranks(a, b)
+
   (ours, theirs) = (i128(a.gain) * i128(b.cost), i128(b.gain) * i128(a.cost))
   ours > theirs or (ours == theirs and a.gain > b.gain)
+}
+
+// The claims above are written in terms of these definitions, which are never compiled.
+
+// Whether `a` frees more for each byte copied, or as much for each byte and more in all.
+internal spec fn outranks(a: Candidate, b: Candidate) -> Bool {
+  if a.gain * b.cost == b.gain * a.cost {
+    a.gain > b.gain
+  } else {
+    a.gain * b.cost > b.gain * a.cost
+  }
+}
+
+// What a plan spends on the buffers that are at least as good as this one.
+internal spec fn spent_ahead_of(candidate: Candidate, plan: [Candidate]) -> Int {
+  plan.sum(chosen => if outranks(candidate, chosen) { 0 } else { chosen.cost })
+}
+
+internal spec fn are_distinct(candidates: [Candidate]) -> Bool {
+  every j in 0..candidates.size {
+    every i in 0..j { candidates[i].id != candidates[j].id }
+  }
+}
+
+proof fn is_better_is_an_order(candidates: [Candidate]) {
+  claim is_strict_weak_order(candidates, is_better)
 }
