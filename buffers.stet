@@ -25,6 +25,8 @@ fn Storage.bytes(self) -> [u8] {
 }
 
 fn Storage.freeze(edit self) -> Frozen<List<u8>> {
+  claim @content() == (old self).content() and result.value == @content()
+
   frozen = match replace(edit self, :editable([])) {
     :editable(bytes) => Frozen.of(bytes)
     :frozen(bytes) => bytes
@@ -35,6 +37,10 @@ fn Storage.freeze(edit self) -> Frozen<List<u8>> {
 }
 
 fn Storage.overwrite(edit self, start: Size, with_bytes: [u8]) {
+  proved require start + with_bytes.size <= @content().size
+
+  claim @content() == overwritten((old self).content(), start, with_bytes)
+
   var bytes = match replace(edit self, :editable([])) {
     :editable(list) => list
     :frozen(list) => list.into_owned()
@@ -53,8 +59,26 @@ internal type Buffers {
   vacant: List<BufferId> = [],
   pub readonly bytes_held: Size = 0,
 }
+  claim @bytes_held == @entries.sum(buffer => buffer.storage.content().size)
 
-internal fn Buffers.new() -> Buffers { Buffers {} }
+  // A buffer has memory for just as long as it has references.
+  claim every buffer in @entries {
+    (buffer.references == 0) == buffer.storage.content().is_empty()
+  }
+
+  // A buffer that's alive is never given out again.
+  claim every id in @vacant {
+    0 <= Int(id) < @entries.size and @entries[Int(id)].references == 0
+  }
+  claim @vacant.all_distinct(id => id)
+
+internal fn Buffers.new() -> Buffers {
+  claim every id: BufferId {
+    result.reference_count(id) == 0 and result.loan_count(id) == 0
+  }
+
+  Buffers {}
+}
 
 // Every id is below this.
 internal fn Buffers.id_limit(self) -> Size { @entries.size }
@@ -69,36 +93,74 @@ internal fn Buffers.ids(self) -> List<BufferId> {
   ids
 }
 
-internal fn Buffers.bytes(self, id: BufferId) -> [u8] { @entries[Int(id)].storage.bytes() }
+internal fn Buffers.bytes(self, id: BufferId) -> [u8] {
+  proved require @has_entry(id)
 
-internal fn Buffers.references(self, id: BufferId) -> Size { @entries[Int(id)].references }
+  claim result == @content(id)
 
-internal fn Buffers.is_lent(self, id: BufferId) -> Bool { @entries[Int(id)].loans > 0 }
+  @entries[Int(id)].storage.bytes()
+}
+
+internal fn Buffers.references(self, id: BufferId) -> Size {
+  proved require @has_entry(id)
+
+  @entries[Int(id)].references
+}
+
+internal fn Buffers.is_lent(self, id: BufferId) -> Bool {
+  proved require @has_entry(id)
+
+  @entries[Int(id)].loans > 0
+}
 
 // Stores a buffer, and returns its one reference.
 internal fn Buffers.add(edit self, take bytes: List<u8>) -> Piece {
   require bytes.size > 0
 
+  claim (old self).reference_count(result.buffer) == 0 and @reference_count(result.buffer) == 1
+  claim @content(result.buffer) == old bytes and result.start == 0 and result.size == old bytes.size
+  claim @differs_only_in(result.buffer, old self) and @has_the_loans_of(old self)
+
   size = bytes.size
   @bytes_held += size
-  buffer = Buffer { storage: :editable(bytes), references: 1 }
   if @vacant.pop() is some(id) {
-    @entries[Int(id)] = buffer
+    edit buffer = @entries[Int(id)]
+    buffer.storage = :editable(take bytes)
+    buffer.references = 1
     return Piece { buffer: id, start: 0, size }
   }
 
-  @entries.push(buffer)
+  @entries.push(Buffer { storage: :editable(take bytes), references: 1 })
   Piece { buffer: BufferId(@entries.size - 1), start: 0, size }
 }
 
 internal fn Buffers.view(self, piece: Piece) -> [u8] {
+  proved require @holds(piece)
+
+  claim result == @seen_by(piece)
+
   @bytes(piece.buffer)[piece.start..piece.end()]
 }
 
-internal fn Buffers.retain(edit self, id: BufferId) { @entries[Int(id)].references += 1 }
+internal fn Buffers.retain(edit self, id: BufferId) {
+  proved require @reference_count(id) > 0
+
+  claim @reference_count(id) == (old self).reference_count(id) + 1
+  claim @content(id) == (old self).content(id) and @bytes_held == old @bytes_held
+  claim @differs_only_in(id, old self) and @has_the_loans_of(old self)
+
+  @entries[Int(id)].references += 1
+}
 
 // Gives up one reference, and frees the buffer if that was the last.
 internal fn Buffers.release(edit self, id: BufferId) {
+  proved require @reference_count(id) > 0
+
+  claim @reference_count(id) == (old self).reference_count(id) - 1
+  claim if @reference_count(id) > 0 { @content(id) == (old self).content(id) }
+  claim @bytes_held <= old @bytes_held
+  claim @differs_only_in(id, old self) and @has_the_loans_of(old self)
+
   edit buffer = @entries[Int(id)]
   buffer.references -= 1
   if buffer.references == 0 {
@@ -112,6 +174,11 @@ internal fn Buffers.release(edit self, id: BufferId) {
 // reference to its buffer, it first moves to a copy, so that no other piece sees the change.
 internal fn Buffers.write(edit self, piece: Piece, offset: Size, bytes: [u8]) -> Piece {
   require offset + bytes.size <= piece.size
+  proved require @holds(piece)
+
+  claim @holds(result) and result.size == piece.size
+  claim @seen_by(result) == overwritten((old self).seen_by(piece), offset, bytes)
+  claim @exchanged(old self, [piece], [result])
 
   var target = piece
   if @references(piece.buffer) > 1 {
@@ -127,17 +194,113 @@ internal fn Buffers.write(edit self, piece: Piece, offset: Size, bytes: [u8]) ->
 // Returns a buffer's own memory, and keeps it in place until the matching `end_loan`. The caller
 // has to hold a reference for that long.
 internal fn Buffers.start_loan(edit self, id: BufferId) -> Frozen<List<u8>> {
+  proved require @has_entry(id)
+
+  claim result.value == @content(id) and @differs_only_in_loans(old self)
+  claim every other: BufferId {
+    @loan_count(other) == (old self).loan_count(other) + Int(other == id)
+  }
+
   edit buffer = @entries[Int(id)]
   buffer.loans += 1
   buffer.storage.freeze()
 }
 
-internal fn Buffers.end_loan(edit self, id: BufferId) { @entries[Int(id)].loans -= 1 }
+internal fn Buffers.end_loan(edit self, id: BufferId) {
+  proved require @loan_count(id) > 0
+
+  claim @differs_only_in_loans(old self)
+  claim every other: BufferId {
+    @loan_count(other) == (old self).loan_count(other) - Int(other == id)
+  }
+
+  @entries[Int(id)].loans -= 1
+}
 
 // Swaps a buffer's memory for a smaller list. The caller then has to repoint every piece of it.
 internal fn Buffers.shrink(edit self, id: BufferId, take bytes: List<u8>) {
-  require not @is_lent(id), bytes.size < @bytes(id).size
+  proved require @loan_count(id) == 0 and 0 < bytes.size < @content(id).size
+
+  claim @content(id) == old bytes and @reference_count(id) == (old self).reference_count(id)
+  claim @bytes_held == old @bytes_held - (old self).content(id).size + old bytes.size
+  claim @differs_only_in(id, old self) and @has_the_loans_of(old self)
+  claim @id_limit() == (old self).id_limit()
 
   @bytes_held -= @bytes(id).size - bytes.size
   @entries[Int(id)].storage = :editable(take bytes)
+}
+
+// The claims above are written in terms of these definitions, which are never compiled. An id that
+// has no entry counts as a vacant one.
+
+spec fn Storage.content(self) -> [u8] {
+  match self {
+    :editable(bytes) => bytes
+    :frozen(bytes) => bytes.value
+  }
+}
+
+internal spec fn Buffers.has_entry(self, id: BufferId) -> Bool { 0 <= Int(id) < @entries.size }
+
+internal spec fn Buffers.content(self, id: BufferId) -> [u8] {
+  if @has_entry(id) { @entries[Int(id)].storage.content() } else { [] }
+}
+
+internal spec fn Buffers.reference_count(self, id: BufferId) -> Int {
+  if @has_entry(id) { @entries[Int(id)].references } else { 0 }
+}
+
+internal spec fn Buffers.loan_count(self, id: BufferId) -> Int {
+  if @has_entry(id) { @entries[Int(id)].loans } else { 0 }
+}
+
+// Whether a piece lies within its buffer.
+internal spec fn Buffers.holds(self, piece: Piece) -> Bool {
+  piece.start + piece.size <= @content(piece.buffer).size
+}
+
+internal spec fn Buffers.seen_by(self, piece: Piece) -> [u8] {
+  if @holds(piece) {
+    @content(piece.buffer)[piece.start..piece.start + piece.size]
+  } else {
+    []
+  }
+}
+
+internal spec fn overwritten(bytes: [u8], at: Int, with_bytes: [u8]) -> [u8] {
+  end = at + with_bytes.size
+  if 0 <= at and end <= bytes.size { bytes[..at] + with_bytes + bytes[end..] } else { bytes }
+}
+
+internal spec fn Buffers.differs_only_in(self, id: BufferId, before: Buffers) -> Bool {
+  every other: BufferId {
+    other == id
+      or (@content(other) == before.content(other)
+        and @reference_count(other) == before.reference_count(other))
+  }
+}
+
+internal spec fn Buffers.differs_only_in_loans(self, before: Buffers) -> Bool {
+  @bytes_held == before.bytes_held and every id: BufferId {
+    @content(id) == before.content(id) and @reference_count(id) == before.reference_count(id)
+  }
+}
+
+internal spec fn Buffers.has_the_loans_of(self, before: Buffers) -> Bool {
+  every id: BufferId { @loan_count(id) == before.loan_count(id) }
+}
+
+internal spec fn pieces_in(pieces: [Piece], id: BufferId) -> Int {
+  pieces.count(piece => piece.buffer == id)
+}
+
+// Whether one owner has swapped the pieces that it `had` for those that it `has`, without harming
+// anyone else. The counts follow the pieces, and a buffer that has any other reference is as it
+// was.
+internal spec fn Buffers.exchanged(self, before: Buffers, had: [Piece], has: [Piece]) -> Bool {
+  @has_the_loans_of(before) and every id: BufferId {
+    others = before.reference_count(id) - pieces_in(had, id)
+    @reference_count(id) == others + pieces_in(has, id)
+      and if others > 0 { @content(id) == before.content(id) }
+  }
 }
