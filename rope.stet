@@ -1,5 +1,10 @@
 // A byte string as a sequence of pieces. Each piece in a Rope holds one reference to its buffer.
+part proofs/rope
+
 import ./buffers { Buffers, Piece }
+
+// The largest Size.
+internal const max_size = 1 << 56
 
 // Most strings are one piece, and those need no allocation. A chain has at least two.
 internal type Rope = empty | single(Piece) | chain(Box<Deque<Link>>)
@@ -11,6 +16,8 @@ type Link { position: Int, piece: Piece }
 fn Link.end(self) -> Int { @position +% @piece.size }
 
 internal fn Rope.piece_count(self) -> Size {
+  claim result == @pieces().size
+
   match self {
     :empty => 0
     :single(_) => 1
@@ -19,7 +26,9 @@ internal fn Rope.piece_count(self) -> Size {
 }
 
 internal fn Rope.piece(self, index: Int) -> Piece {
-  require 0 <= index < @piece_count()
+  proved require 0 <= index < @pieces().size
+
+  claim result == @pieces()[index]
 
   match self {
     :empty => panic("an empty rope has no pieces")
@@ -28,21 +37,48 @@ internal fn Rope.piece(self, index: Int) -> Piece {
   }
 }
 
+// This takes constant time.
+internal fn Rope.size(self) -> Int {
+  proved require @is_sound() and size_of(@pieces()) <= max_size
+
+  claim result == size_of(@pieces())
+
+  proof positions_count_bytes(self, @pieces().size - 1)
+  match self {
+    :empty => 0
+    :single(piece) => piece.size
+    :chain(links) => links[links.size - 1].end() -% links[0].position
+  }
+}
+
 // Finds the byte at a position. Returns its piece's index, and its offset in that piece.
 internal fn Rope.locate(self, at: Size) -> (Size, Size) {
+  proved require @is_sound() and at <= size_of(@pieces()) <= max_size
+
+  claim result.0 <= @pieces().size and size_of(@pieces()[..result.0]) + result.1 == at
+  claim if at < size_of(@pieces()) {
+    result.0 < @pieces().size and result.1 < @pieces()[result.0].size
+  }
+
   :chain(links) = self else return (0, at)
   origin = links[0].position
   var low = 0, high = links.size
 
   // Parsers cut at the ends, so those don't pay for a search.
   if at < links[0].piece.size { return (0, at) }
+  proof positions_count_bytes(self, high - 1)
   if links[high - 1].position -% origin <= at { low = high - 1 }
 
   while high - low > 1 {
+    invariant 0 <= low < high <= links.size and size_of(@pieces()[..low]) <= at
+    invariant high == links.size or at < size_of(@pieces()[..high])
+
     middle = (low + high) / 2
+    proof positions_count_bytes(self, middle)
     if links[middle].position -% origin <= at { low = middle } else { high = middle }
   }
 
+  proof positions_count_bytes(self, low)
   (low, at - (links[low].position -% origin))
 }
 
@@ -112,7 +148,9 @@ internal fn Rope.write(edit self, edit buffers: Buffers, at: Size, bytes: [u8]) 
 
 // Records that a piece's bytes are now somewhere else. The caller moves its reference.
 internal fn Rope.repoint(edit self, index: Int, piece: Piece) {
-  require piece.size == @piece(index).size
+  proved require @is_sound() and 0 <= index < @pieces().size and piece.size == @pieces()[index].size
+
+  claim @is_sound() and @pieces() == (old self).pieces().with_item_at(index, piece)
 
   if edit self is :chain(links) { links[index].piece = piece } else { self = :single(piece) }
 }
@@ -142,9 +180,17 @@ fn Rope.mend_seam(edit self, edit buffers: Buffers, edit back: Rope) {
 
 // The methods below rearrange pieces, and leave the reference counts to their callers.
 
-fn Rope.last(self) -> Piece { @piece(@piece_count() - 1) }
+fn Rope.last(self) -> Piece {
+  proved require @pieces().size > 0
+
+  @piece(@piece_count() - 1)
+}
 
 fn Rope.resize_first(edit self, piece: Piece) {
+  proved require @is_sound() and @pieces().size > 0
+
+  claim @is_sound() and @pieces() == [piece] + (old self).pieces()[1..]
+
   if edit self is :chain(links) {
     links.set(0, Link { position: links[0].end() -% piece.size, piece })
   } else {
@@ -153,6 +199,10 @@ fn Rope.resize_first(edit self, piece: Piece) {
 }
 
 fn Rope.resize_last(edit self, piece: Piece) {
+  proved require @is_sound() and @pieces().size > 0
+
+  claim @is_sound() and @pieces() == all_but_last((old self).pieces()) + [piece]
+
   if edit self is :chain(links) {
     links[links.size - 1].piece = piece
   } else {
@@ -161,6 +211,10 @@ fn Rope.resize_last(edit self, piece: Piece) {
 }
 
 fn Rope.push_front(edit self, piece: Piece) {
+  proved require @is_sound()
+
+  claim @is_sound() and @pieces() == [piece] + (old self).pieces()
+
   match edit self {
     :empty => self = :single(piece)
     :single(second) => self = pair(piece, second)
@@ -169,6 +223,10 @@ fn Rope.push_front(edit self, piece: Piece) {
 }
 
 fn Rope.push_back(edit self, piece: Piece) {
+  proved require @is_sound()
+
+  claim @is_sound() and @pieces() == (old self).pieces() + [piece]
+
   match edit self {
     :empty => self = :single(piece)
     :single(first) => self = pair(first, piece)
@@ -177,6 +235,10 @@ fn Rope.push_back(edit self, piece: Piece) {
 }
 
 fn Rope.pop_front(edit self) {
+  proved require @is_sound() and @pieces().size > 0
+
+  claim @is_sound() and @pieces() == (old self).pieces()[1..]
+
   if edit self is :chain(links) {
     links.pop_front()
     if links.size == 1 { self = :single(links[0].piece) }
@@ -186,6 +248,10 @@ fn Rope.pop_front(edit self) {
 }
 
 fn Rope.pop_back(edit self) {
+  proved require @is_sound() and @pieces().size > 0
+
+  claim @is_sound() and @pieces() == all_but_last((old self).pieces())
+
   if edit self is :chain(links) {
     links.pop_back()
     if links.size == 1 { self = :single(links[0].piece) }
@@ -195,6 +261,8 @@ fn Rope.pop_back(edit self) {
 }
 
 fn pair(first: Piece, second: Piece) -> Rope {
+  claim result.is_sound() and result.pieces() == [first, second]
+
   links: List<Link> = [
     Link { position: 0, piece: first },
     Link { position: first.size, piece: second },
@@ -202,3 +270,24 @@ fn pair(first: Piece, second: Piece) -> Rope {
 
   :chain(Box.of(Deque.of(links)))
 }
+
+// The claims above are written in terms of these definitions, which are never compiled.
+
+internal spec fn Rope.pieces(self) -> [Piece] {
+  match self {
+    :empty => []
+    :single(piece) => [piece]
+    :chain(links) => links.items().map(link => link.piece)
+  }
+}
+
+// Whether each link of a chain starts where the one before it ends.
+internal spec fn Rope.is_sound(self) -> Bool {
+  :chain(links) = self else return true
+  items = links.items()
+  items.size >= 2 and every i in 1..items.size { items[i].position == items[i - 1].end() }
+}
+
+internal spec fn size_of(pieces: [Piece]) -> Int { pieces.sum(piece => piece.size) }
+
+spec fn all_but_last(pieces: [Piece]) -> [Piece] { pieces[..max(pieces.size - 1, 0)] }

@@ -22,7 +22,7 @@ test "every range can be sliced out, or left by dropping the rest" {
 
   rope.drop_front(edit buffers, start)
   rope.drop_back(edit buffers, 6 - end)
-  expect rope.parts(buffers) == sliced.parts(buffers)
+  expect rope.parts(buffers) == sliced.parts(buffers) and rope.size() == end - start
 
   rope.release(edit buffers)
   sliced.release(edit buffers)
@@ -54,6 +54,7 @@ test "bytes are still found after a chain's positions wrap around" {
   more = rope_of(edit buffers, ["ef"])
   rope.append(edit buffers, more)
   for at in 0..6 { expect rope.locate(at) == (at / 2, at % 2) }
+  expect rope.size() == 6
 }
 
 test "a rope can be built from its back" {
