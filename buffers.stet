@@ -304,3 +304,21 @@ internal spec fn Buffers.exchanged(self, before: Buffers, had: [Piece], has: [Pi
       and if others > 0 { @content(id) == before.content(id) }
   }
 }
+
+// Whether these pieces lie within their buffers, and each of them has a reference of its own.
+internal spec fn Buffers.backs(self, pieces: [Piece]) -> Bool {
+  (every piece in pieces { @holds(piece) })
+    and every id: BufferId { pieces_in(pieces, id) <= @reference_count(id) }
+}
+
+// The string that some pieces make.
+internal spec fn Buffers.string(self, pieces: [Piece]) -> [u8] {
+  pieces.flat_map(piece => @seen_by(piece))
+}
+
+// Whether every buffer that's alive was already, and has the same bytes. So none were copied.
+internal spec fn Buffers.only_freed_since(self, before: Buffers) -> Bool {
+  @bytes_held <= before.bytes_held and every id: BufferId {
+    if @reference_count(id) > 0 { @content(id) == before.content(id) }
+  }
+}

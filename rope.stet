@@ -1,7 +1,7 @@
 // A byte string as a sequence of pieces. Each piece in a Rope holds one reference to its buffer.
 part proofs/rope
 
-import ./buffers { Buffers, Piece }
+import ./buffers { BufferId, Buffers, Piece, overwritten, pieces_in }
 
 // The largest Size.
 internal const max_size = 1 << 56
@@ -55,10 +55,7 @@ internal fn Rope.size(self) -> Int {
 internal fn Rope.locate(self, at: Size) -> (Size, Size) {
   proved require @is_sound() and at <= size_of(@pieces()) <= max_size
 
-  claim result.0 <= @pieces().size and size_of(@pieces()[..result.0]) + result.1 == at
-  claim if at < size_of(@pieces()) {
-    result.0 < @pieces().size and result.1 < @pieces()[result.0].size
-  }
+  claim if at < size_of(@pieces()) { is_place(@pieces(), at, result.0, result.1) }
 
   :chain(links) = self else return (0, at)
   origin = links[0].position
@@ -84,11 +81,29 @@ internal fn Rope.locate(self, at: Size) -> (Size, Size) {
 
 // Returns a new rope of `size` bytes from `start` on, which shares this one's buffers.
 internal fn Rope.slice(self, edit buffers: Buffers, start: Size, size: Size) -> Rope {
+  spec whole = (old buffers).string(@pieces())
+
+  proved require @is_valid(buffers) and start + size <= size_of(@pieces())
+
+  claim result.is_valid(buffers) and buffers.exchanged(old buffers, [], result.pieces())
+  claim buffers.only_freed_since(old buffers)
+  claim size_of(result.pieces()) == size
+    and buffers.string(result.pieces()) == whole[start..start + size]
+
   var sliced = Rope.empty, left = size
   var (index, offset) = @locate(start)
+  proof string_size(buffers, @pieces())
   while left > 0 {
-    whole = @piece(index)
-    piece = whole.part(offset, min(whole.size - offset, left))
+    invariant 0 <= left <= size and sliced.is_sound() and size_of(sliced.pieces()) == size - left
+    invariant buffers.exchanged(old buffers, [], sliced.pieces())
+    invariant buffers.only_freed_since(old buffers)
+    invariant every piece in sliced.pieces() { (old buffers).holds(piece) }
+    invariant (old buffers).string(sliced.pieces()) == whole[start..start + size - left]
+    invariant if left > 0 { is_place(@pieces(), start + size - left, index, offset) }
+
+    source = @piece(index)
+    piece = source.part(offset, min(source.size - offset, left))
+    proof piece_in_string(old buffers, @pieces(), index)
     buffers.retain(piece.buffer)
     sliced.push_back(piece)
     left -= piece.size
@@ -96,13 +111,31 @@ internal fn Rope.slice(self, edit buffers: Buffers, start: Size, size: Size) -> 
     offset = 0
   }
 
+  proof same_string(old buffers, buffers, sliced.pieces())
   sliced
 }
 
 internal fn Rope.drop_front(edit self, edit buffers: Buffers, size: Size) {
+  spec had = (old self).pieces()
+  spec whole = (old buffers).string(had)
+
+  proved require @is_valid(buffers) and size <= size_of(had)
+
+  claim @is_valid(buffers) and buffers.exchanged(old buffers, had, @pieces())
+  claim buffers.only_freed_since(old buffers)
+  claim size_of(@pieces()) == size_of(had) - size and buffers.string(@pieces()) == whole[size..]
+
   var left = size
+  proof string_size(buffers, had)
   while left > 0 {
+    invariant 0 <= left <= size and size_of(@pieces()) == size_of(had) - (size - left)
+    invariant @is_valid(buffers) and buffers.exchanged(old buffers, had, @pieces())
+    invariant buffers.only_freed_since(old buffers)
+    invariant buffers.string(@pieces()) == whole[size - left..]
+
+    spec (pieces, before) = (@pieces(), buffers)
     first = @piece(0)
+    proof piece_in_string(buffers, pieces, 0)
     if left < first.size {
       @resize_first(first.part(left, first.size - left))
       return
@@ -110,14 +143,37 @@ internal fn Rope.drop_front(edit self, edit buffers: Buffers, size: Size) {
 
     buffers.release(first.buffer)
     @pop_front()
+    prove every id: BufferId {
+      pieces_in(pieces, id) == pieces_in(@pieces(), id) + Int(id == first.buffer)
+    }
+
+    proof survivors_are_unchanged(before, buffers, @pieces())
     left -= first.size
   }
 }
 
 internal fn Rope.drop_back(edit self, edit buffers: Buffers, size: Size) {
+  spec had = (old self).pieces()
+  spec whole = (old buffers).string(had)
+
+  proved require @is_valid(buffers) and size <= size_of(had)
+
+  claim @is_valid(buffers) and buffers.exchanged(old buffers, had, @pieces())
+  claim buffers.only_freed_since(old buffers)
+  claim size_of(@pieces()) == size_of(had) - size
+  claim buffers.string(@pieces()) == whole[..size_of(had) - size]
+
   var left = size
+  proof string_size(buffers, had)
   while left > 0 {
+    invariant 0 <= left <= size and size_of(@pieces()) == size_of(had) - (size - left)
+    invariant @is_valid(buffers) and buffers.exchanged(old buffers, had, @pieces())
+    invariant buffers.only_freed_since(old buffers)
+    invariant buffers.string(@pieces()) == whole[..size_of(@pieces())]
+
+    spec (pieces, before) = (@pieces(), buffers)
     last = @last()
+    proof piece_in_string(buffers, pieces, pieces.size - 1)
     if left < last.size {
       @resize_last(last.part(0, last.size - left))
       return
@@ -125,21 +181,59 @@ internal fn Rope.drop_back(edit self, edit buffers: Buffers, size: Size) {
 
     buffers.release(last.buffer)
     @pop_back()
+    prove every id: BufferId {
+      pieces_in(pieces, id) == pieces_in(@pieces(), id) + Int(id == last.buffer)
+    }
+
+    proof survivors_are_unchanged(before, buffers, @pieces())
     left -= last.size
   }
 }
 
 internal fn Rope.release(take self, edit buffers: Buffers) {
-  for index in 0..@piece_count() { buffers.release(@piece(index).buffer) }
+  spec had = (old self).pieces()
+
+  proved require @is_valid(buffers)
+
+  claim buffers.exchanged(old buffers, had, []) and buffers.only_freed_since(old buffers)
+
+  for index in 0..@piece_count() {
+    invariant buffers.exchanged(old buffers, had[..index], [])
+      and buffers.only_freed_since(old buffers)
+
+    buffers.release(@piece(index).buffer)
+  }
 }
 
 internal fn Rope.write(edit self, edit buffers: Buffers, at: Size, bytes: [u8]) {
+  spec had = (old self).pieces()
+  spec whole = (old buffers).string(had)
+
+  proved require @is_valid(buffers) and at + bytes.size <= size_of(had)
+
+  claim @is_valid(buffers) and buffers.exchanged(old buffers, had, @pieces())
+  claim size_of(@pieces()) == size_of(had)
+  claim buffers.string(@pieces()) == overwritten(whole, at, bytes)
+
   var rest = bytes
   var (index, offset) = @locate(at)
+  proof string_size(buffers, had)
   while not rest.is_empty() {
+    spec done = bytes.size - rest.size
+
+    invariant done >= 0 and rest == bytes[done..] and size_of(@pieces()) == size_of(had)
+    invariant @is_valid(buffers) and buffers.exchanged(old buffers, had, @pieces())
+    invariant buffers.string(@pieces()) == overwritten(whole, at, bytes[..done])
+    invariant if not rest.is_empty() { is_place(@pieces(), at + done, index, offset) }
+    decreases rest.size
+
+    spec (pieces, before) = (@pieces(), buffers)
     piece = @piece(index)
     size = min(piece.size - offset, rest.size)
-    @repoint(index, buffers.write(piece, offset, rest[..size]))
+    written = buffers.write(piece, offset, rest[..size])
+    @repoint(index, written)
+    proof one_piece_written(before, buffers, pieces, index, written, offset, rest[..size])
+    proof writes_add_up(whole, at, bytes, bytes.size - rest.size, size)
     rest = rest[size..]
     index += 1
     offset = 0
@@ -157,25 +251,68 @@ internal fn Rope.repoint(edit self, index: Int, piece: Piece) {
 
 // Moves the pieces of the rope that has fewer, so building a string from either end is linear.
 internal fn Rope.append(edit self, edit buffers: Buffers, take other: Rope) {
+  spec had = (old self).pieces() + (old other).pieces()
+
+  proved require @is_sound()
+    and other.is_sound()
+    and buffers.backs(had)
+    and size_of(had) <= max_size
+
+  claim @is_valid(buffers) and buffers.exchanged(old buffers, had, @pieces())
+  claim buffers.only_freed_since(old buffers)
+  claim size_of(@pieces()) == size_of(had)
+    and buffers.string(@pieces()) == (old buffers).string(had)
+
   var back = take other
   @mend_seam(edit buffers, edit back)
+  spec (fronts, backs) = (@pieces(), back.pieces())
   if back.piece_count() <= @piece_count() {
-    for index in 0..back.piece_count() { @push_back(back.piece(index)) }
+    for index in 0..back.piece_count() {
+      invariant @is_sound() and @pieces() == fronts + backs[..index]
+
+      @push_back(back.piece(index))
+    }
   } else {
     front = replace(edit self, take back)
-    for index in reverse 0..front.piece_count() { @push_front(front.piece(index)) }
+    for index in reverse 0..front.piece_count() {
+      invariant @is_sound() and @pieces() == fronts[index..] + backs
+
+      @push_front(front.piece(index))
+    }
   }
+
+  prove @pieces() == fronts + backs
 }
 
 // If `back` starts where this rope ends in the same buffer, the two pieces become one. So cutting
 // a string and joining it again doesn't fragment it.
 fn Rope.mend_seam(edit self, edit buffers: Buffers, edit back: Rope) {
+  spec had = (old self).pieces() + (old back).pieces()
+
+  proved require @is_sound() and back.is_sound() and buffers.backs(had)
+
+  claim @is_sound() and back.is_sound() and buffers.backs(@pieces() + back.pieces())
+  claim buffers.exchanged(old buffers, had, @pieces() + back.pieces())
+    and buffers.only_freed_since(old buffers)
+  claim size_of(@pieces() + back.pieces()) == size_of(had)
+  claim buffers.string(@pieces() + back.pieces()) == (old buffers).string(had)
+
   if self is :empty or back is :empty { return }
   (last, next) = (@last(), back.piece(0))
   if last.buffer != next.buffer or last.end() != next.start { return }
   @resize_last(Piece { ..last, size: last.size + next.size })
   buffers.release(next.buffer)
   back.pop_front()
+  proof neighbors_merge(
+    old buffers,
+    all_but_last((old self).pieces()),
+    last,
+    next,
+    @pieces()[@pieces().size - 1],
+    back.pieces(),
+  )
+  prove had == all_but_last((old self).pieces()) + [last, next] + back.pieces()
+  proof survivors_are_unchanged(old buffers, buffers, @pieces() + back.pieces())
 }
 
 // The methods below rearrange pieces, and leave the reference counts to their callers.
@@ -286,6 +423,17 @@ internal spec fn Rope.is_sound(self) -> Bool {
   :chain(links) = self else return true
   items = links.items()
   items.size >= 2 and every i in 1..items.size { items[i].position == items[i - 1].end() }
+}
+
+internal spec fn Rope.is_valid(self, buffers: Buffers) -> Bool {
+  @is_sound() and size_of(@pieces()) <= max_size and buffers.backs(@pieces())
+}
+
+// Whether the byte at a position is at this offset in the piece that has this index.
+internal spec fn is_place(pieces: [Piece], at: Int, index: Int, offset: Int) -> Bool {
+  0 <= index < pieces.size
+    and 0 <= offset < pieces[index].size
+    and size_of(pieces[..index]) + offset == at
 }
 
 internal spec fn size_of(pieces: [Piece]) -> Int { pieces.sum(piece => piece.size) }
