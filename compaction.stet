@@ -41,7 +41,7 @@ pub fn Pool.compact(edit self, allowance: Size) -> Savings {
     @buffers.shrink(id, take packed)
     for at, sighting in sightings {
       piece = Piece { buffer: id, start: starts[at], size: sighting.end - sighting.start }
-      @ropes[sighting.slot].repoint(sighting.index, piece)
+      @slots.entries[sighting.slot].rope.repoint(sighting.index, piece)
     }
   }
 
@@ -82,7 +82,8 @@ fn Pool.survey(self) -> Survey {
 
   bounds.push(total)
   var sightings = List.filled(total, Sighting { start: 0, end: 0, slot: 0, index: 0 })
-  for slot, rope in reverse @ropes {
+  for slot, entry in reverse @slots.entries {
+    rope = entry.rope
     for index in reverse 0..rope.piece_count() {
       piece = rope.piece(index)
       edit bound = bounds[Int(piece.buffer)]

@@ -14,8 +14,8 @@ type LentPart { piece: Piece, memory: Frozen<List<u8>> }
 // Lends out the buffers behind a string, without copying them. Until the loan is given back, they
 // aren't moved, changed or freed, whatever happens to `handle`.
 pub fn Pool.lend(edit self, handle: Handle) -> Loan {
-  own = @share(handle)
-  rope = @ropes[own.slot]
+  own = @share_part(handle, 0, handle.size, :loan)
+  rope = @slots.entries[own.slot].rope
   parts = List.filled_by(rope.piece_count(), index => {
     piece = rope.piece(index)
     LentPart { piece, memory: @buffers.start_loan(piece.buffer) }
@@ -25,10 +25,11 @@ pub fn Pool.lend(edit self, handle: Handle) -> Loan {
 }
 
 pub fn Pool.give_back(edit self, take loan: Loan) {
-  Loan { handle, parts } = take loan
-  @check_owner(handle)
-  for lent in parts { @buffers.end_loan(lent.piece.buffer) }
-  @release(take handle)
+  Loan { handle, parts: _ } = take loan
+  slot = @slot_of(handle, :loan)
+  rope = @slots.remove(slot)
+  for index in 0..rope.piece_count() { @buffers.end_loan(rope.piece(index).buffer) }
+  rope.release(edit @buffers)
 }
 
 // The lent bytes in order, as slices of the buffers themselves. None of them is empty.

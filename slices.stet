@@ -10,8 +10,9 @@ part compaction, loans
 
 import ./buffers { BufferId, Buffers, Piece }
 import ./plan { Candidate, choose }
-import ./rope { Rope }
+import ./rope { Rope, max_size }
 import ./sightings { Sighting, pack, visible_size }
+import ./slots { Holder, Slots }
 
 // A byte string in a Pool. It can't be copied, so it can't be released twice or used afterward.
 // `Pool.share` makes another. Using it with any pool but its own panics.
@@ -21,8 +22,7 @@ pub unique type Pool {
   id: Int,
   buffers: Buffers,
   // A handle's pieces are kept here and not in the handle, so that compaction can reach them all.
-  ropes: List<Rope> = [],
-  vacant_slots: List<Size> = [],
+  slots: Slots,
 }
 
 pub type Order = less | equal | greater
@@ -38,7 +38,7 @@ OutOfRange is Shown {
 
 // The random id lets a pool tell its own handles from another's.
 pub fn Pool.new() -> Pool uses Random {
-  Pool { id: Random.below(Int.max_value()), buffers: Buffers.new() }
+  Pool { id: Random.below(Int.max_value()), buffers: Buffers.new(), slots: Slots.new() }
 }
 
 // Makes `buffer` a backing buffer, without copying it. The pool can't see a list's spare capacity,
@@ -46,7 +46,7 @@ pub fn Pool.new() -> Pool uses Random {
 pub fn Pool.adopt(edit self, take buffer: List<u8>) -> Handle {
   size = buffer.size
   rope: Rope = if size == 0 { :empty } else { :single(@buffers.add(take buffer)) }
-  @register(take rope, size)
+  Handle { pool_id: @id, slot: @slots.add(:handle, take rope), size }
 }
 
 // Copies bytes into a new backing buffer of just their size.
@@ -54,7 +54,8 @@ pub fn Pool.copy_in(edit self, bytes: [u8]) -> Handle { @adopt(copy bytes) }
 
 // Gives up a handle, and frees each buffer that nothing else refers to.
 pub fn Pool.release(edit self, take handle: Handle) {
-  @unregister(take handle).release(edit @buffers)
+  slot = @slot_of(handle)
+  @slots.remove(slot).release(edit @buffers)
 }
 
 // Returns another handle to the same bytes.
@@ -69,7 +70,8 @@ pub fn Pool.slice(edit self, handle: Handle, start: Int, end: Int) -> Handle fai
 // Narrows a handle to its bytes from `start` up to `end`.
 pub fn Pool.trim(edit self, edit handle: Handle, start: Int, end: Int) fails OutOfRange {
   check_range(handle, start, end)
-  edit rope = @ropes[@slot_of(handle)]
+  slot = @slot_of(handle)
+  edit rope = @slots.entries[slot].rope
   rope.drop_front(edit @buffers, start)
   rope.drop_back(edit @buffers, handle.size - end)
   handle.size = end - start
@@ -91,10 +93,11 @@ pub fn Pool.split_off(edit self, edit handle: Handle, at: Int) -> Handle fails O
 
 // Adds `back` to the end of `handle`, and uses it up.
 pub fn Pool.append(edit self, edit handle: Handle, take back: Handle) {
-  slot = @slot_of(handle)
-  size = handle.size + back.size
-  rope = @unregister(take back)
-  @ropes[slot].append(edit @buffers, take rope)
+  (slot, back_slot) = (@slot_of(handle), @slot_of(back))
+  if slot == back_slot { refuse_foreign_handle() }
+  size = Size.of(handle.size + back.size) else panic("a string can't have more than 2^56 bytes")
+  rope = @slots.remove(back_slot)
+  @slots.entries[slot].rope.append(edit @buffers, take rope)
   handle.size = size
 }
 
@@ -112,7 +115,8 @@ pub fn Pool.join(edit self, front: Handle, back: Handle) -> Handle {
 pub fn Pool.write(edit self, edit handle: Handle, at: Int, bytes: [u8]) fails OutOfRange {
   check_range(handle, at, at)  // This comes first, so that the sum below can't overflow.
   check_range(handle, at, at + bytes.size)
-  @ropes[@slot_of(handle)].write(edit @buffers, at, bytes)
+  slot = @slot_of(handle)
+  @slots.entries[slot].rope.write(edit @buffers, at, bytes)
 }
 
 // Orders two strings byte by byte. A string comes before any longer one that starts with it.
@@ -134,8 +138,8 @@ pub fn Pool.compare(self, a: Handle, b: Handle) -> Order {
 
 // Whether two strings have the same bytes, however they were cut and joined.
 pub fn Pool.equals(self, a: Handle, b: Handle) -> Bool {
-  @check_owner(a)
-  @check_owner(b)
+  _ = @slot_of(a)
+  _ = @slot_of(b)
   a.size == b.size and @compare(a, b) == :equal
 }
 
@@ -159,7 +163,7 @@ pub fn Pool.find(self, handle: Handle, byte: u8) -> Size? {
 
 // Returns the byte at a position, or none if that's outside the string.
 pub fn Pool.get(self, handle: Handle, at: Int) -> u8? {
-  rope = @ropes[@slot_of(handle)]
+  rope = @slots.entries[@slot_of(handle)].rope
   if not 0 <= at < handle.size { return none }
   (index, offset) = rope.locate(at)
   @buffers.view(rope.piece(index))[offset]
@@ -178,7 +182,7 @@ pub fn Pool.to_list(self, handle: Handle) -> List<u8> {
 pub fn Pool.chunks(self, handle: Handle) -> Chunks {
   from self
 
-  Chunks { buffers: @buffers, rope: @ropes[@slot_of(handle)], index: 0 }
+  Chunks { buffers: @buffers, rope: @slots.entries[@slot_of(handle)].rope, index: 0 }
 }
 
 pub type Chunks { buffers: read Buffers, rope: read Rope, index: Size }
@@ -195,38 +199,31 @@ pub Chunks is Iterator {
 pub fn Pool.bytes_held(self) -> Size { @buffers.bytes_held }
 
 // How many handles and loans are out. If this only grows, the program is dropping handles.
-pub fn Pool.handle_count(self) -> Size { @ropes.size - @vacant_slots.size }
+pub fn Pool.handle_count(self) -> Size { @slots.used_count() }
 
 fn check_range(handle: Handle, start: Int, end: Int) fails OutOfRange {
   if not 0 <= start <= end <= handle.size { fail OutOfRange { start, end, size: handle.size } }
 }
 
-fn Pool.share_part(edit self, handle: Handle, start: Size, size: Size) -> Handle {
-  rope = @ropes[@slot_of(handle)].slice(edit @buffers, start, size)
-  @register(take rope, size)
+fn Pool.share_part(
+  edit self,
+  handle: Handle,
+  start: Size,
+  size: Size,
+  holder: Holder = :handle,
+) -> Handle {
+  rope = @slots.entries[@slot_of(handle)].rope.slice(edit @buffers, start, size)
+  Handle { pool_id: @id, slot: @slots.add(holder, take rope), size }
 }
 
-fn Pool.check_owner(self, handle: Handle) {
-  if handle.pool_id != @id { panic("this handle belongs to another pool") }
-}
+// The id isn't enough, since two pools may draw the same one, as they do from a seeded Random. A
+// stray handle that passes this check is just like one of ours, so it can't corrupt the pool.
+fn Pool.slot_of(self, handle: Handle, holder: Holder = :handle) -> Size {
+  if handle.pool_id != @id or not @slots.has(handle.slot, holder, handle.size) {
+    refuse_foreign_handle()
+  }
 
-fn Pool.slot_of(self, handle: Handle) -> Size {
-  @check_owner(handle)
   handle.slot
 }
 
-fn Pool.register(edit self, take rope: Rope, size: Size) -> Handle {
-  if @vacant_slots.pop() is some(slot) {
-    @ropes[slot] = take rope
-    return Handle { pool_id: @id, slot, size }
-  }
-
-  @ropes.push(take rope)
-  Handle { pool_id: @id, slot: @ropes.size - 1, size }
-}
-
-fn Pool.unregister(edit self, take handle: Handle) -> Rope {
-  slot = @slot_of(handle)
-  @vacant_slots.push(slot)
-  replace(edit @ropes[slot], :empty)
-}
+fn refuse_foreign_handle() -> never { panic("this handle belongs to another pool") }

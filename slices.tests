@@ -1,3 +1,4 @@
+import runtime
 import sim
 import tasks
 
@@ -30,7 +31,7 @@ test "adopting a buffer doesn't copy it" {
 test "a steady turnover of handles needs no more slots" {
   var pool = Pool.new()
   for _ in 0..100 { pool.release(pool.copy_in("x")) }
-  expect pool.ropes.size == 1
+  expect pool.slots.entries.size == 1
 }
 
 fn read_through_the_wrong_pool() -> Text {
@@ -42,6 +43,39 @@ fn read_through_the_wrong_pool() -> Text {
 test "a handle is refused by another pool" {
   sim.allow_panics(1)
   expect tasks.isolated(() => read_through_the_wrong_pool()) fails tasks.StopReport { .. }
+}
+
+type Stray = beyond_the_slots | released | of_another_size | in_a_loans_slot | appended_to_its_twin
+
+fn use_a_handle_of_a_pool_with_the_same_id(stray: Stray) {
+  var ours = Pool.new(), theirs = Pool.new()
+  theirs.id = ours.id
+  var first = ours.copy_in(if stray == :of_another_size { "heron" } else { "" })
+  foreign = theirs.copy_in("")
+  second_foreign = theirs.copy_in("")
+  match stray {
+    :beyond_the_slots => ours.release(second_foreign)
+    :released => {
+      ours.release(first)
+      ours.release(foreign)
+    }
+    :of_another_size => ours.release(foreign)
+    :in_a_loans_slot => {
+      _loan = ours.lend(first)
+      ours.release(second_foreign)
+      panic("the loan's slot was released")
+    }
+    :appended_to_its_twin => ours.append(edit first, foreign)
+  }
+}
+
+test "a handle that would corrupt a pool is refused, even if both pools drew the same id" {
+  stray = each(Stray.all)
+  sim.allow_panics(1)
+  expect tasks.isolated(
+    () => use_a_handle_of_a_pool_with_the_same_id(stray)
+  ) fails tasks.StopReport { .. }
+  expect runtime.last_stop()?.message == "this handle belongs to another pool"
 }
 
 test "a small slice keeps its whole buffer alive, and an empty one doesn't" {
