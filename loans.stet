@@ -14,13 +14,14 @@ type LentPart { piece: Piece, memory: Frozen<List<u8>> }
 // Lends out the buffers behind a string, without copying them. Until the loan is given back, they
 // aren't moved, changed or freed, whatever happens to `handle`.
 pub fn Pool.lend(edit self, handle: Handle) -> Loan {
-  own = @share_part(handle, 0, handle.size, :loan)
-  rope = @slots.entries[own.slot].rope
+  slot = @slot_of(handle)
+  rope = @slots.entries[slot].rope.slice(edit @buffers, 0, handle.size)
   parts = List.filled_by(rope.piece_count(), index => {
     piece = rope.piece(index)
     LentPart { piece, memory: @buffers.start_loan(piece.buffer) }
   })
 
+  own = Handle { pool_id: @id, slot: @slots.add(:loan, take rope), size: handle.size }
   Loan { handle: own, parts }
 }
 

@@ -6,11 +6,14 @@
 
 pub module
 
-part compaction, loans
+part compaction, loans, terms, proofs/slices
 
-import ./buffers { BufferId, Buffers, Piece }
+import ./buffers { BufferId, Buffers, Piece, overwritten, pieces_in }
 import ./plan { Candidate, choose }
-import ./rope { Rope, max_size }
+import ./rope {
+  Rope, bystanders_are_unchanged, each_piece_counts, max_size, piece_in_string, same_string,
+  size_of, string_size,
+}
 import ./sightings { Sighting, pack, visible_size }
 import ./slots { Holder, Slots }
 
@@ -24,6 +27,16 @@ pub unique type Pool {
   // A handle's pieces are kept here and not in the handle, so that compaction can reach them all.
   slots: Slots,
 }
+  claim @slots.is_sound()
+
+  // A buffer's count of references is the number of pieces in it, and likewise for its loans.
+  claim every id: BufferId { @buffers.reference_count(id) == @slots.references_to(id) }
+  claim every id: BufferId { @buffers.loan_count(id) == @slots.loans_of(id) }
+
+  // No piece reaches past the end of its buffer, or into one that has been freed.
+  claim every slot in 0..@slots.entries.size {
+    every piece in @slots.pieces(slot) { @buffers.holds(piece) }
+  }
 
 pub type Order = less | equal | greater
 
@@ -44,41 +57,85 @@ pub fn Pool.new() -> Pool uses Random {
 // Makes `buffer` a backing buffer, without copying it. The pool can't see a list's spare capacity,
 // so after a short read, adopt the whole buffer and `trim` the handle instead of truncating it.
 pub fn Pool.adopt(edit self, take buffer: List<u8>) -> Handle {
+  claim @made(old self, result, old buffer) and @keeps_all(old self)
+
   size = buffer.size
   rope: Rope = if size == 0 { :empty } else { :single(@buffers.add(take buffer)) }
+  proof others_are_unchanged(old self, @buffers, no_slot, no_slot, rope.pieces())
   Handle { pool_id: @id, slot: @slots.add(:handle, take rope), size }
 }
 
 // Copies bytes into a new backing buffer of just their size.
-pub fn Pool.copy_in(edit self, bytes: [u8]) -> Handle { @adopt(copy bytes) }
+pub fn Pool.copy_in(edit self, bytes: [u8]) -> Handle {
+  claim @made(old self, result, bytes) and @keeps_all(old self)
+
+  @adopt(copy bytes)
+}
 
 // Gives up a handle, and frees each buffer that nothing else refers to.
 pub fn Pool.release(edit self, take handle: Handle) {
+  claim not @has(old handle) and @keeps_all_but(old self, old handle) and @copied_nothing(old self)
+
   slot = @slot_of(handle)
+  proof slots_are_backed(self, slot, no_slot)
   @slots.remove(slot).release(edit @buffers)
+  proof others_are_unchanged(old self, @buffers, slot, no_slot, [])
 }
 
 // Returns another handle to the same bytes.
-pub fn Pool.share(edit self, handle: Handle) -> Handle { @share_part(handle, 0, handle.size) }
+pub fn Pool.share(edit self, handle: Handle) -> Handle {
+  claim @made(old self, result, (old self).bytes_of(handle))
+  claim @keeps_all(old self) and @copied_nothing(old self)
+
+  @share_part(handle, 0, handle.size)
+}
 
 // Returns a new handle to the bytes from `start` up to `end`.
 pub fn Pool.slice(edit self, handle: Handle, start: Int, end: Int) -> Handle fails OutOfRange {
+  claim fails == not 0 <= start <= end <= handle.size
+  claim if fails { identical(self, old self) }
+  claim if succeeds {
+    @made(old self, result, part_of((old self).bytes_of(handle), start, end))
+  }
+
+  claim @keeps_all(old self) and @copied_nothing(old self)
+
   check_range(handle, start, end)
   @share_part(handle, start, end - start)
 }
 
 // Narrows a handle to its bytes from `start` up to `end`.
 pub fn Pool.trim(edit self, edit handle: Handle, start: Int, end: Int) fails OutOfRange {
+  claim fails == not 0 <= start <= end <= old handle.size
+  claim if fails { identical((self, handle), old (self, handle)) }
+  claim if succeeds {
+    @changed(old self, old handle, handle, part_of((old self).bytes_of(old handle), start, end))
+  }
+
+  claim @keeps_all_but(old self, handle) and @copied_nothing(old self)
+
   check_range(handle, start, end)
   slot = @slot_of(handle)
+  proof slots_are_backed(self, slot, no_slot)
   edit rope = @slots.entries[slot].rope
   rope.drop_front(edit @buffers, start)
   rope.drop_back(edit @buffers, handle.size - end)
   handle.size = end - start
+  proof others_are_unchanged(old self, @buffers, slot, no_slot, @slots.pieces(slot))
 }
 
 // Cuts a string in two. Returns the bytes before `at`, and leaves the rest in `handle`.
 pub fn Pool.split_to(edit self, edit handle: Handle, at: Int) -> Handle fails OutOfRange {
+  spec whole = (old self).bytes_of(old handle)
+  claim fails == not 0 <= at <= old handle.size
+  claim if fails { identical((self, handle), old (self, handle)) }
+  claim if succeeds { @made(old self, result, part_of(whole, 0, at)) }
+  claim if succeeds {
+    @changed(old self, old handle, handle, part_of(whole, at, whole.size))
+  }
+
+  claim @keeps_all_but(old self, handle) and @copied_nothing(old self)
+
   front = @slice(handle, 0, at)
   @trim(edit handle, at, handle.size)
   front
@@ -86,6 +143,16 @@ pub fn Pool.split_to(edit self, edit handle: Handle, at: Int) -> Handle fails Ou
 
 // Cuts a string in two. Returns the bytes from `at` on, and leaves the rest in `handle`.
 pub fn Pool.split_off(edit self, edit handle: Handle, at: Int) -> Handle fails OutOfRange {
+  spec whole = (old self).bytes_of(old handle)
+  claim fails == not 0 <= at <= old handle.size
+  claim if fails { identical((self, handle), old (self, handle)) }
+  claim if succeeds { @made(old self, result, part_of(whole, at, whole.size)) }
+  claim if succeeds {
+    @changed(old self, old handle, handle, part_of(whole, 0, at))
+  }
+
+  claim @keeps_all_but(old self, handle) and @copied_nothing(old self)
+
   back = @slice(handle, at, handle.size)
   @trim(edit handle, 0, at)
   back
@@ -93,17 +160,27 @@ pub fn Pool.split_off(edit self, edit handle: Handle, at: Int) -> Handle fails O
 
 // Adds `back` to the end of `handle`, and uses it up.
 pub fn Pool.append(edit self, edit handle: Handle, take back: Handle) {
+  spec joined = (old self).bytes_of(old handle) + (old self).bytes_of(old back)
+  claim @changed(old self, old handle, handle, joined) and not @has(old back)
+  claim @keeps_all_but_two(old self, handle, old back) and @copied_nothing(old self)
+
   (slot, back_slot) = (@slot_of(handle), @slot_of(back))
   if slot == back_slot { refuse_foreign_handle() }
   size = Size.of(handle.size + back.size) else panic("a string can't have more than 2^56 bytes")
+  proof slots_are_backed(self, slot, back_slot)
   rope = @slots.remove(back_slot)
   @slots.entries[slot].rope.append(edit @buffers, take rope)
   handle.size = size
+  proof others_are_unchanged(old self, @buffers, slot, back_slot, @slots.pieces(slot))
 }
 
 // Returns a new handle to one string followed by another. To build a long string, use `append`,
 // which doesn't go through all of its pieces each time.
 pub fn Pool.join(edit self, front: Handle, back: Handle) -> Handle {
+  claim @made(old self, result, (old self).bytes_of(front) + (old self).bytes_of(back))
+  claim @keeps_all(old self) and @copied_nothing(old self)
+
+  _ = @slot_of(back)  // This comes first, since sharing `front` may fill a stray handle's slot.
   var joined = @share(front)
   tail = @share(back)
   @append(edit joined, take tail)
@@ -113,10 +190,20 @@ pub fn Pool.join(edit self, front: Handle, back: Handle) -> Handle {
 // Overwrites a string's bytes from `at` on. No other handle sees the change, since each piece that
 // it touches is first copied if its buffer is shared.
 pub fn Pool.write(edit self, edit handle: Handle, at: Int, bytes: [u8]) fails OutOfRange {
+  claim fails == not 0 <= at <= old handle.size - bytes.size
+  claim if fails { identical((self, handle), old (self, handle)) }
+  claim if succeeds {
+    @changed(old self, old handle, handle, overwritten((old self).bytes_of(old handle), at, bytes))
+  }
+
+  claim @keeps_all_but(old self, handle)
+
   check_range(handle, at, at)  // This comes first, so that the sum below can't overflow.
   check_range(handle, at, at + bytes.size)
   slot = @slot_of(handle)
+  proof slots_are_backed(self, slot, no_slot)
   @slots.entries[slot].rope.write(edit @buffers, at, bytes)
+  proof others_are_unchanged(old self, @buffers, slot, no_slot, @slots.pieces(slot))
 }
 
 // Orders two strings byte by byte. A string comes before any longer one that starts with it.
@@ -205,20 +292,27 @@ fn check_range(handle: Handle, start: Int, end: Int) fails OutOfRange {
   if not 0 <= start <= end <= handle.size { fail OutOfRange { start, end, size: handle.size } }
 }
 
-fn Pool.share_part(
-  edit self,
-  handle: Handle,
-  start: Size,
-  size: Size,
-  holder: Holder = :handle,
-) -> Handle {
-  rope = @slots.entries[@slot_of(handle)].rope.slice(edit @buffers, start, size)
-  Handle { pool_id: @id, slot: @slots.add(holder, take rope), size }
+fn Pool.share_part(edit self, handle: Handle, start: Size, size: Size) -> Handle {
+  proved require start + size <= handle.size
+
+  claim (old self).has(handle)
+  claim @made(old self, result, part_of((old self).bytes_of(handle), start, start + size))
+  claim @keeps_all(old self) and @copied_nothing(old self)
+
+  slot = @slot_of(handle)
+  proof slots_are_backed(self, slot, no_slot)
+  rope = @slots.entries[slot].rope.slice(edit @buffers, start, size)
+  proof others_are_unchanged(old self, @buffers, no_slot, no_slot, rope.pieces())
+  Handle { pool_id: @id, slot: @slots.add(:handle, take rope), size }
 }
 
 // The id isn't enough, since two pools may draw the same one, as they do from a seeded Random. A
 // stray handle that passes this check is just like one of ours, so it can't corrupt the pool.
 fn Pool.slot_of(self, handle: Handle, holder: Holder = :handle) -> Size {
+  proved require holder != :nobody
+
+  claim result == handle.slot and @has_as(holder, handle)
+
   if handle.pool_id != @id or not @slots.has(handle.slot, holder, handle.size) {
     refuse_foreign_handle()
   }

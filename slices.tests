@@ -45,7 +45,13 @@ test "a handle is refused by another pool" {
   expect tasks.isolated(() => read_through_the_wrong_pool()) fails tasks.StopReport { .. }
 }
 
-type Stray = beyond_the_slots | released | of_another_size | in_a_loans_slot | appended_to_its_twin
+type Stray =
+  | beyond_the_slots
+  | released
+  | of_another_size
+  | in_a_loans_slot
+  | appended_to_its_twin
+  | joined_into_its_slot
 
 fn use_a_handle_of_a_pool_with_the_same_id(stray: Stray) {
   var ours = Pool.new(), theirs = Pool.new()
@@ -66,6 +72,7 @@ fn use_a_handle_of_a_pool_with_the_same_id(stray: Stray) {
       panic("the loan's slot was released")
     }
     :appended_to_its_twin => ours.append(edit first, foreign)
+    :joined_into_its_slot => _ = ours.join(first, second_foreign)
   }
 }
 

@@ -1,0 +1,64 @@
+// The terms that the pool's claims are written in. None of this is compiled. Those that take a pool
+// `before` compare it with the same pool after a call.
+part of slices
+
+// Whether a handle is one of this pool's, and hasn't been released.
+pub spec fn Pool.has(self, handle: Handle) -> Bool { @has_as(:handle, handle) }
+
+spec fn Pool.has_as(self, holder: Holder, handle: Handle) -> Bool {
+  handle.pool_id == @id
+    and @slots.holder(handle.slot) == holder
+    and size_of(@slots.pieces(handle.slot)) == handle.size
+}
+
+// The bytes that are seen through a handle. `to_list` returns them.
+pub spec fn Pool.bytes_of(self, handle: Handle) -> [u8] {
+  @buffers.string(@slots.pieces(handle.slot))
+}
+
+// Whether this is a new handle to these bytes.
+spec fn Pool.made(self, before: Pool, handle: Handle, bytes: [u8]) -> Bool {
+  before.slots.holder(handle.slot) == :nobody
+    and @has(handle)
+    and @bytes_of(handle) == bytes
+    and handle.size == bytes.size
+}
+
+// Whether a handle that was edited is still the same one, and now has these bytes.
+spec fn Pool.changed(self, before: Pool, was: Handle, handle: Handle, bytes: [u8]) -> Bool {
+  before.has(was)
+    and handle.slot == was.slot
+    and @has(handle)
+    and @bytes_of(handle) == bytes
+    and handle.size == bytes.size
+}
+
+// Whether a handle that was good still is, and sees the same bytes.
+spec fn Pool.keeps(self, before: Pool, handle: Handle) -> Bool {
+  if before.has(handle) {
+    @has(handle) and @bytes_of(handle) == before.bytes_of(handle)
+  }
+}
+
+spec fn Pool.keeps_all(self, before: Pool) -> Bool {
+  every handle: Handle { @keeps(before, handle) }
+}
+
+spec fn Pool.keeps_all_but(self, before: Pool, handle: Handle) -> Bool {
+  @keeps_all_but_two(before, handle, handle)
+}
+
+spec fn Pool.keeps_all_but_two(self, before: Pool, a: Handle, b: Handle) -> Bool {
+  every other: Handle {
+    other.slot == a.slot or other.slot == b.slot or @keeps(before, other)
+  }
+}
+
+// Whether no buffer was made or changed, though some may have been freed.
+spec fn Pool.copied_nothing(self, before: Pool) -> Bool {
+  @buffers.only_freed_since(before.buffers)
+}
+
+spec fn part_of(bytes: [u8], start: Int, end: Int) -> [u8] {
+  if 0 <= start <= end <= bytes.size { bytes[start..end] } else { [] }
+}
