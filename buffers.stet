@@ -298,7 +298,17 @@ internal spec fn pieces_in(pieces: [Piece], id: BufferId) -> Int {
 // anyone else. The counts follow the pieces, and a buffer that has any other reference is as it
 // was.
 internal spec fn Buffers.exchanged(self, before: Buffers, had: [Piece], has: [Piece]) -> Bool {
-  @has_the_loans_of(before) and every id: BufferId {
+  @has_the_loans_of(before) and @exchanged_references(before, had, has)
+}
+
+// The same, but loans may have started or ended too.
+internal spec fn Buffers.exchanged_references(
+  self,
+  before: Buffers,
+  had: [Piece],
+  has: [Piece],
+) -> Bool {
+  every id: BufferId {
     others = before.reference_count(id) - pieces_in(had, id)
     @reference_count(id) == others + pieces_in(has, id)
       and if others > 0 { @content(id) == before.content(id) }

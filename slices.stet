@@ -38,6 +38,11 @@ pub unique type Pool {
     every piece in @slots.pieces(slot) { @buffers.holds(piece) }
   }
 
+  // A lent buffer stays put until its loan is given back.
+  claim every pub method except [give_back] {
+    every loan: Loan { @keeps_loan(old self, loan) }
+  }
+
 pub type Order = less | equal | greater
 
 // The bytes from `start` up to `end` were asked of a string that has `size` bytes.
@@ -295,7 +300,7 @@ fn check_range(handle: Handle, start: Int, end: Int) fails OutOfRange {
 fn Pool.share_part(edit self, handle: Handle, start: Size, size: Size) -> Handle {
   proved require start + size <= handle.size
 
-  claim (old self).has(handle)
+  claim (old self).has(handle) and every loan: Loan { @keeps_loan(old self, loan) }
   claim @made(old self, result, part_of((old self).bytes_of(handle), start, start + size))
   claim @keeps_all(old self) and @copied_nothing(old self)
 

@@ -54,6 +54,27 @@ spec fn Pool.keeps_all_but_two(self, before: Pool, a: Handle, b: Handle) -> Bool
   }
 }
 
+// The bytes that were lent. `Loan.chunks` returns them.
+pub spec fn Loan.bytes(self) -> [u8] { @parts.flat_map(lent => lent.bytes()) }
+
+spec fn LentPart.bytes(self) -> [u8] { @memory.value[@piece.start..@piece.start + @piece.size] }
+
+// Whether a loan is out, and the pool still has the buffers that it reads, whole and unchanged.
+pub spec fn Pool.has_lent(self, loan: Loan) -> Bool {
+  @has_as(:loan, loan.handle)
+    and are_lent_from(@buffers, @slots.pieces(loan.handle.slot), loan.parts)
+}
+
+spec fn are_lent_from(buffers: Buffers, pieces: [Piece], parts: [LentPart]) -> Bool {
+  parts.size == pieces.size and every i, lent in parts {
+    lent.piece == pieces[i] and lent.memory.value == buffers.content(lent.piece.buffer)
+  }
+}
+
+spec fn Pool.keeps_loan(self, before: Pool, loan: Loan) -> Bool {
+  if before.has_lent(loan) { @has_lent(loan) }
+}
+
 // Whether no buffer was made or changed, though some may have been freed.
 spec fn Pool.copied_nothing(self, before: Pool) -> Bool {
   @buffers.only_freed_since(before.buffers)

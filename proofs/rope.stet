@@ -62,7 +62,8 @@ internal proof fn bystanders_are_unchanged(
   has: [Piece],
   others: [Piece],
 ) {
-  require after.exchanged(before, had, has), every piece in others { before.holds(piece) }
+  require after.exchanged_references(before, had, has),
+    every piece in others { before.holds(piece) }
   require every id: BufferId {
     pieces_in(had, id) + pieces_in(others, id) <= before.reference_count(id)
   }

@@ -47,7 +47,7 @@ proof fn slots_are_backed(pool: Pool, a: Int, b: Int) {
 proof fn others_are_unchanged(pool: Pool, buffers: Buffers, a: Int, b: Int, has: [Piece]) {
   spec had = pool.slots.pieces(a) + pool.slots.pieces(b)
 
-  require differ(a, b), buffers.exchanged(pool.buffers, had, has)
+  require differ(a, b), buffers.exchanged_references(pool.buffers, had, has)
 
   claim every slot in 0..pool.slots.entries.size {
     slot == a or slot == b or is_unchanged(pool.buffers, buffers, pool.slots.pieces(slot))
