@@ -213,16 +213,25 @@ pub fn Pool.write(edit self, edit handle: Handle, at: Int, bytes: [u8]) fails Ou
 
 // Orders two strings byte by byte. A string comes before any longer one that starts with it.
 pub fn Pool.compare(self, a: Handle, b: Handle) -> Order {
+  claim result == order_of(@bytes_of(a), @bytes_of(b))
+
   var left = @chunks(a), right = @chunks(b)
   var xs = left.next(), ys = right.next()
+  spec var passed = 0
   while xs is some(x) and ys is some(y) {
+    invariant is_at(@bytes_of(a), passed, xs, left) and is_at(@bytes_of(b), passed, ys, right)
+    invariant @bytes_of(a)[..passed] == @bytes_of(b)[..passed]
+    decreases a.size - passed
+
     size = min(x.size, y.size)
     if x[..size] != y[..size] {
+      proof first_difference_decides(@bytes_of(a), @bytes_of(b), passed, size)
       return if x[..size].less(y[..size]) { :less } else { :greater }
     }
 
     xs = if size < x.size { x[size..] } else { left.next() }
     ys = if size < y.size { y[size..] } else { right.next() }
+    spec passed += size
   }
 
   if a.size < b.size { :less } else if a.size > b.size { :greater } else { :equal }
@@ -230,22 +239,38 @@ pub fn Pool.compare(self, a: Handle, b: Handle) -> Order {
 
 // Whether two strings have the same bytes, however they were cut and joined.
 pub fn Pool.equals(self, a: Handle, b: Handle) -> Bool {
+  claim result == (@bytes_of(a) == @bytes_of(b))
+
   _ = @slot_of(a)
   _ = @slot_of(b)
+  proof slots_are_backed(self, a.slot, no_slot)
+  proof slots_are_backed(self, b.slot, no_slot)
   a.size == b.size and @compare(a, b) == :equal
 }
 
 // Whether a string has just these bytes.
 pub fn Pool.equals_bytes(self, handle: Handle, bytes: [u8]) -> Bool {
+  claim result == (@bytes_of(handle) == bytes)
+
   var rest = bytes
-  for chunk in @chunks(handle) { rest = rest.strip_prefix(chunk) else return false }
+  for chunk in @chunks(handle) {
+    invariant (_rest.bytes_left() == rest) == (@bytes_of(handle) == bytes)
+
+    rest = rest.strip_prefix(chunk) else return false
+  }
+
   rest.is_empty()
 }
 
 // Returns the position of the first byte that has this value, such as a delimiter to cut at.
 pub fn Pool.find(self, handle: Handle, byte: u8) -> Size? {
+  claim result == @bytes_of(handle).find_where(each => each == byte)
+
   var passed = 0
   for chunk in @chunks(handle) {
+    invariant 0 <= passed <= handle.size and _rest.bytes_left() == @bytes_of(handle)[passed..]
+    invariant every at in 0..passed { @bytes_of(handle)[at] != byte }
+
     if chunk.find(byte) is some(at) { return passed + at }
     passed += chunk.size
   }
@@ -255,17 +280,28 @@ pub fn Pool.find(self, handle: Handle, byte: u8) -> Size? {
 
 // Returns the byte at a position, or none if that's outside the string.
 pub fn Pool.get(self, handle: Handle, at: Int) -> u8? {
+  claim result == @bytes_of(handle).get(at)
+
   rope = @slots.entries[@slot_of(handle)].rope
+  proof slots_are_backed(self, handle.slot, no_slot)
   if not 0 <= at < handle.size { return none }
   (index, offset) = rope.locate(at)
+  proof piece_in_string(@buffers, rope.pieces(), index)
   @buffers.view(rope.piece(index))[offset]
 }
 
 // Copies a string's bytes out of the pool.
 pub fn Pool.to_list(self, handle: Handle) -> List<u8> {
+  claim result == @bytes_of(handle)
+
   var bytes = List<u8>()
   bytes.reserve_exact(handle.size)
-  for chunk in @chunks(handle) { bytes.extend(chunk) }
+  for chunk in @chunks(handle) {
+    invariant bytes + _rest.bytes_left() == @bytes_of(handle)
+
+    bytes.extend(chunk)
+  }
+
   bytes
 }
 
@@ -274,13 +310,21 @@ pub fn Pool.to_list(self, handle: Handle) -> List<u8> {
 pub fn Pool.chunks(self, handle: Handle) -> Chunks {
   from self
 
-  Chunks { buffers: @buffers, rope: @slots.entries[@slot_of(handle)].rope, index: 0 }
+  claim result.bytes_left() == @bytes_of(handle) and @bytes_of(handle).size == handle.size
+
+  slot = @slot_of(handle)
+  proof slots_are_backed(self, slot, no_slot)
+  Chunks { buffers: @buffers, rope: @slots.entries[slot].rope, index: 0 }
 }
 
 pub type Chunks { buffers: read Buffers, rope: read Rope, index: Size }
+  claim @index <= @rope.pieces().size and every piece in @rope.pieces() { @buffers.holds(piece) }
 
 pub Chunks is Iterator {
   fn next(edit self) -> [u8]? {
+    claim (old self).bytes_left() == (result else []) + @bytes_left()
+    claim if result is some(chunk) { not chunk.is_empty() } else { @bytes_left().is_empty() }
+
     if @index == @rope.piece_count() { return none }
     @index += 1
     @buffers.view(@rope.piece(@index - 1))

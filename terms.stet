@@ -16,6 +16,13 @@ pub spec fn Pool.bytes_of(self, handle: Handle) -> [u8] {
   @buffers.string(@slots.pieces(handle.slot))
 }
 
+// The bytes that are still to come.
+pub spec fn Chunks.bytes_left(self) -> [u8] { @buffers.string(@rope.pieces()[@index..]) }
+
+spec fn order_of(a: [u8], b: [u8]) -> Order {
+  if a == b { :equal } else if a.less(b) { :less } else { :greater }
+}
+
 // Whether this is a new handle to these bytes.
 spec fn Pool.made(self, before: Pool, handle: Handle, bytes: [u8]) -> Bool {
   before.slots.holder(handle.slot) == :nobody

@@ -69,3 +69,20 @@ spec fn is_unchanged(before: Buffers, after: Buffers, pieces: [Piece]) -> Bool {
   after.string(pieces) == before.string(pieces)
     and every piece in pieces { after.content(piece.buffer) == before.content(piece.buffer) }
 }
+
+// Whether what follows a position is the chunk in hand, and then the rest of the chunks.
+spec fn is_at(bytes: [u8], at: Int, chunk: [u8]?, rest: Chunks) -> Bool {
+  0 <= at <= bytes.size
+    and if chunk is some(next) {
+      not next.is_empty() and bytes[at..] == next + rest.bytes_left()
+    } else {
+      at == bytes.size
+    }
+}
+
+proof fn first_difference_decides(a: [u8], b: [u8], at: Int, size: Int) {
+  require 0 <= at, 0 <= size, at + size <= a.size, at + size <= b.size
+  require a[..at] == b[..at], a[at..at + size] != b[at..at + size]
+
+  claim a != b and a.less(b) == a[at..at + size].less(b[at..at + size])
+}
