@@ -16,6 +16,7 @@ import ./rope {
 }
 import ./sightings { Sighting, pack, visible_size }
 import ./slots { Holder, Slots }
+import ./survey { Survey }
 
 // A byte string in a Pool. It can't be copied, so it can't be released twice or used afterward.
 // `Pool.share` makes another. Using it with any pool but its own panics.
