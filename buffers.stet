@@ -85,8 +85,21 @@ internal fn Buffers.id_limit(self) -> Size { @entries.size }
 
 // The buffers that are alive.
 internal fn Buffers.ids(self) -> List<BufferId> {
+  claim every id in result { @reference_count(id) > 0 }
+  claim every id: BufferId {
+    if @reference_count(id) > 0 { result.has(id) }
+  }
+
+  claim result.all_distinct(id => id)
+
   var ids = List<BufferId>()
   for id, buffer in @entries {
+    invariant ids.all_distinct(each => each)
+    invariant every earlier in ids { Int(earlier) < id and @reference_count(earlier) > 0 }
+    invariant every n in 0..id {
+      if @entries[n].references > 0 { ids.has(BufferId(n)) }
+    }
+
     if buffer.references > 0 { ids.push(BufferId(id)) }
   }
 

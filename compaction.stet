@@ -6,6 +6,10 @@ pub data BufferUsage { size: Size, visible: Size, is_lent: Bool }
 
 // Measures each backing buffer, in no particular order. This goes through every piece in the pool.
 pub fn Pool.usage(self) -> List<BufferUsage> {
+  spec ids = @buffers.ids()
+
+  claim result.size == ids.size and every i, id in ids { @has_usage(id, result[i]) }
+
   survey = Survey.new(@buffers, @slots)
   @buffers.ids().map(id => @measure(survey, id))
 }
@@ -55,6 +59,11 @@ fn as_candidate(id: BufferId, usage: BufferUsage) -> Candidate? {
 }
 
 fn Pool.measure(self, survey: Survey, id: BufferId) -> BufferUsage {
+  proved require survey.covers(@buffers, @slots) and @buffers.has_entry(id)
+
+  claim @has_usage(id, result)
+
+  proof survey_measures(self, survey.group(id), id)
   size = @buffers.bytes(id).size
   BufferUsage { size, visible: visible_size(size, survey.of(id)), is_lent: @buffers.is_lent(id) }
 }

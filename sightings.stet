@@ -5,8 +5,8 @@ internal data Sighting { start: Size, end: Size, slot: Size, index: Size } where
 
 // Counts the bytes of a buffer that at least one sighting covers.
 internal fn visible_size(buffer_size: Size, sightings: [Sighting]) -> Size {
-  require sightings.is_sorted_by(sighting => sighting.start)
-  require sightings.all(sighting => sighting.end <= buffer_size)
+  proved require sightings.is_sorted_by(sighting => sighting.start)
+  proved require sightings.all(sighting => sighting.end <= buffer_size)
 
   claim result == seen_below(sightings, buffer_size)
 
@@ -32,8 +32,8 @@ internal fn visible_size(buffer_size: Size, sightings: [Sighting]) -> Size {
 // Copies the visible bytes into a list of just their size, and sets `starts` to where each sighting
 // begins in it. Sightings that overlapped still do, so no byte is copied twice.
 internal fn pack(bytes: [u8], sightings: [Sighting], edit starts: List<Size>) -> List<u8> {
-  require sightings.is_sorted_by(sighting => sighting.start)
-  require sightings.all(sighting => sighting.end <= bytes.size)
+  proved require sightings.is_sorted_by(sighting => sighting.start)
+  proved require sightings.all(sighting => sighting.end <= bytes.size)
 
   claim result.size == seen_below(sightings, bytes.size) and result.size <= bytes.size
   claim starts.size == sightings.size
@@ -73,12 +73,12 @@ internal fn pack(bytes: [u8], sightings: [Sighting], edit starts: List<Size>) ->
 
 // The claims above are written in terms of these definitions, which are never compiled.
 
-spec fn is_seen(sightings: [Sighting], at: Int) -> Bool {
+internal spec fn is_seen(sightings: [Sighting], at: Int) -> Bool {
   any sighting in sightings { sighting.start <= at < sighting.end }
 }
 
 // How many of the positions below `end` are seen, counted one at a time.
-spec fn seen_below(sightings: [Sighting], end: Int) -> Int {
+internal spec fn seen_below(sightings: [Sighting], end: Int) -> Int {
   if end <= 0 {
     0
   } else {
@@ -87,7 +87,7 @@ spec fn seen_below(sightings: [Sighting], end: Int) -> Int {
 }
 
 // Whether the bytes that a sighting saw in `before` are in `after`, from `start` on.
-spec fn sees_the_same(sighting: Sighting, before: [u8], after: [u8], start: Int) -> Bool {
+internal spec fn sees_the_same(sighting: Sighting, before: [u8], after: [u8], start: Int) -> Bool {
   size = sighting.end - sighting.start
   0 <= start
     and start + size <= after.size

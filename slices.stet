@@ -6,7 +6,7 @@
 
 pub module
 
-part compaction, loans, terms, proofs/slices
+part compaction, loans, terms, proofs/slices, proofs/compaction
 
 import ./buffers { BufferId, Buffers, Piece, overwritten, pieces_in }
 import ./plan { Candidate, choose }
@@ -14,9 +14,9 @@ import ./rope {
   Rope, bystanders_are_unchanged, each_piece_counts, max_size, piece_in_string, same_string,
   size_of, string_size,
 }
-import ./sightings { Sighting, pack, visible_size }
+import ./sightings { Sighting, is_seen, pack, seen_below, sees_the_same, visible_size }
 import ./slots { Holder, Slots }
-import ./survey { Survey }
+import ./survey { Survey, is_sighting_of, is_survey_of, lists }
 
 // A byte string in a Pool. It can't be copied, so it can't be released twice or used afterward.
 // `Pool.share` makes another. Using it with any pool but its own panics.

@@ -18,11 +18,7 @@ internal type Survey {
 internal fn Survey.new(buffers: Buffers, slots: Slots) -> Survey {
   proved require every id: BufferId { buffers.reference_count(id) == slots.references_to(id) }
 
-  claim every id: BufferId {
-    if buffers.has_entry(id) {
-      result.has_group(id) and is_survey_of(result.group(id), slots, id)
-    }
-  }
+  claim result.covers(buffers, slots)
 
   var bounds = group_ends(buffers)
   spec ends = bounds
@@ -118,6 +114,12 @@ internal spec fn Survey.has_group(self, id: BufferId) -> Bool {
 
 internal spec fn Survey.group(self, id: BufferId) -> [Sighting] {
   if @has_group(id) { @sightings[@bounds[Int(id)]..@bounds[Int(id) + 1]] } else { [] }
+}
+
+internal spec fn Survey.covers(self, buffers: Buffers, slots: Slots) -> Bool {
+  every id: BufferId {
+    if buffers.has_entry(id) { @has_group(id) and is_survey_of(@group(id), slots, id) }
+  }
 }
 
 // Whether a group has every piece that lies in a buffer and no other, in order of their starts.

@@ -87,6 +87,25 @@ spec fn Pool.copied_nothing(self, before: Pool) -> Bool {
   @buffers.only_freed_since(before.buffers)
 }
 
+// How many of a buffer's bytes some handle or loan sees, counted one at a time.
+spec fn Pool.visible_in(self, id: BufferId) -> Int {
+  range_list(0, @buffers.content(id).size).count(at => @sees(id, at))
+}
+
+spec fn Pool.sees(self, id: BufferId, at: Int) -> Bool {
+  any slot in 0..@slots.entries.size {
+    any piece in @slots.pieces(slot) {
+      piece.buffer == id and piece.start <= at < piece.start + piece.size
+    }
+  }
+}
+
+spec fn Pool.has_usage(self, id: BufferId, usage: BufferUsage) -> Bool {
+  usage.size == @buffers.content(id).size
+    and usage.visible == @visible_in(id)
+    and usage.is_lent == (@slots.loans_of(id) > 0)
+}
+
 spec fn part_of(bytes: [u8], start: Int, end: Int) -> [u8] {
   if 0 <= start <= end <= bytes.size { bytes[start..end] } else { [] }
 }
