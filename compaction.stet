@@ -32,20 +32,28 @@ Savings is Shown {
 // for each byte moved. Every handle sees the same bytes afterward, and lent buffers are left alone.
 // However small the allowance, this goes through every piece in the pool, so call it in batches.
 pub fn Pool.compact(edit self, allowance: Size) -> Savings {
+  claim @keeps_all(old self)
+  claim @bytes_held() == (old self).bytes_held() - result.bytes_freed
+  claim result.bytes_copied <= allowance
+
   survey = Survey.new(@buffers, @slots)
-  candidates = @buffers.ids().filter_map(id => as_candidate(id, @measure(survey, id)))
+  plan = choose(@candidates(survey), allowance)
   held_before = @bytes_held()
   var savings = Savings {}, starts = List<Size>()
-  for candidate in choose(candidates, allowance) {
+  for done, candidate in plan {
+    invariant @keeps_all(old self) and every loan: Loan { @keeps_loan(old self, loan) }
+    invariant @bytes_held() <= held_before
+    invariant savings.bytes_copied == plan[..done].sum(chosen => chosen.cost)
+    invariant savings.buffers_compacted == done
+    invariant every i in done..plan.size { @is_ready(plan[i], survey.group(plan[i].id)) }
+
+    spec before = self
     id = candidate.id
-    sightings = survey.of(id)
-    packed = pack(@buffers.bytes(id), sightings, edit starts)
+    @move_survivors(candidate, survey.of(id), edit starts)
     savings.buffers_compacted += 1
-    savings.bytes_copied += packed.size
-    @buffers.shrink(id, take packed)
-    for at, sighting in sightings {
-      piece = Piece { buffer: id, start: starts[at], size: sighting.end - sighting.start }
-      @slots.entries[sighting.slot].rope.repoint(sighting.index, piece)
+    savings.bytes_copied += @buffers.bytes(id).size
+    prove every i in done + 1..plan.size { @is_ready(plan[i], survey.group(plan[i].id)) } by {
+      survey_stays_true(before.slots, @slots, id, survey.group(plan[i].id), plan[i].id)
     }
   }
 
@@ -53,9 +61,85 @@ pub fn Pool.compact(edit self, allowance: Size) -> Savings {
   savings
 }
 
-fn as_candidate(id: BufferId, usage: BufferUsage) -> Candidate? {
-  if usage.is_lent or usage.visible == usage.size { return none }
-  Candidate { id, cost: usage.visible, gain: usage.size - usage.visible }
+// The buffers that aren't lent, and have bytes that nothing sees.
+fn Pool.candidates(self, survey: Survey) -> List<Candidate> {
+  proved require survey.covers(@buffers, @slots)
+
+  claim are_distinct(result)
+  claim every candidate in result {
+    survey.has_group(candidate.id) and @is_ready(candidate, survey.group(candidate.id))
+  }
+
+  ids = @buffers.ids()
+  var candidates = List<Candidate>()
+  for done, id in ids {
+    invariant are_distinct(candidates)
+    invariant every candidate in candidates {
+      ids[..done].has(candidate.id)
+        and survey.has_group(candidate.id)
+        and @is_ready(candidate, survey.group(candidate.id))
+    }
+
+    usage = @measure(survey, id)
+    if usage.is_lent or usage.visible == usage.size { continue }
+    proof survey_measures(self, survey.group(id), id)
+    proof live_buffers_are_seen(self, id)
+    candidates.push(Candidate { id, cost: usage.visible, gain: usage.size - usage.visible })
+  }
+
+  candidates
+}
+
+// Packs what's visible in one buffer, and points each of its pieces there. `starts` is only
+// scratch space, which saves an allocation for each buffer.
+fn Pool.move_survivors(
+  edit self,
+  candidate: Candidate,
+  sightings: [Sighting],
+  edit starts: List<Size>,
+) {
+  spec moved = candidate.id
+
+  proved require @is_ready(candidate, sightings)
+
+  claim @keeps_all(old self) and every loan: Loan { @keeps_loan(old self, loan) }
+  claim @buffers.content(moved).size == candidate.cost
+  claim @bytes_held() == (old self).bytes_held() - candidate.gain
+  claim @buffers.differs_only_in(moved, (old self).buffers)
+    and @buffers.has_the_loans_of((old self).buffers)
+  claim moves_only(moved, (old self).slots, @slots)
+
+  id = candidate.id
+  proof survey_measures(self, sightings, id)
+  proof loans_are_counted(@slots, id)
+  packed = pack(@buffers.bytes(id), sightings, edit starts)
+  @buffers.shrink(id, take packed)
+  repoint_all(edit @slots, id, sightings, starts)
+  proof pieces_see_the_same(old self, @buffers, @slots, id, sightings, starts)
+}
+
+fn repoint_all(edit slots: Slots, id: BufferId, sightings: [Sighting], starts: [Size]) {
+  proved require slots.is_sound() and starts.size == sightings.size
+  proved require every sighting in sightings { is_sighting_of(sighting, slots, id) }
+
+  claim slots.is_sound()
+    and moves_only(id, old slots, slots)
+    and has_the_same_counts(old slots, slots)
+  claim every sighting in sightings {
+    is_repointed(slots, sighting.slot, sighting.index, sightings, starts)
+  }
+
+  for done, sighting in sightings {
+    invariant slots.is_sound()
+      and moves_only(id, old slots, slots)
+      and has_the_same_counts(old slots, slots)
+    invariant every i in 0..done {
+      is_repointed(slots, sightings[i].slot, sightings[i].index, sightings, starts)
+    }
+
+    piece = Piece { buffer: id, start: starts[done], size: sighting.end - sighting.start }
+    slots.entries[sighting.slot].rope.repoint(sighting.index, piece)
+  }
 }
 
 fn Pool.measure(self, survey: Survey, id: BufferId) -> BufferUsage {
