@@ -36,8 +36,26 @@ pub fn Pool.compact(edit self, allowance: Size) -> Savings {
   claim @bytes_held() == (old self).bytes_held() - result.bytes_freed
   claim result.bytes_copied <= allowance
 
+  // A buffer that's moved ends up with just its visible bytes, and the report counts those.
+  claim every id: BufferId {
+    if @moved(old self, id) {
+      (old self).is_worth_moving(id) and @buffers.content(id).size == (old self).visible_in(id)
+    }
+  }
+
+  claim result.bytes_copied == @total_for_moved(old self, id => (old self).visible_in(id))
+  claim result.buffers_compacted == @total_for_moved(old self, _ => 1)
+
+  // A buffer is only passed over if those that are at least as good left no room for it.
+  claim every id: BufferId {
+    if (old self).is_worth_moving(id) and not @moved(old self, id) {
+      @copied_ahead_of(old self, id) + (old self).visible_in(id) > allowance
+    }
+  }
+
   survey = Survey.new(@buffers, @slots)
-  plan = choose(@candidates(survey), allowance)
+  candidates = @candidates(survey)
+  plan = choose(candidates, allowance)
   held_before = @bytes_held()
   var savings = Savings {}, starts = List<Size>()
   for done, candidate in plan {
@@ -45,6 +63,7 @@ pub fn Pool.compact(edit self, allowance: Size) -> Savings {
     invariant @bytes_held() <= held_before
     invariant savings.bytes_copied == plan[..done].sum(chosen => chosen.cost)
     invariant savings.buffers_compacted == done
+    invariant @has_carried_out(old self, plan[..done])
     invariant every i in done..plan.size { @is_ready(plan[i], survey.group(plan[i].id)) }
 
     spec before = self
@@ -57,6 +76,8 @@ pub fn Pool.compact(edit self, allowance: Size) -> Savings {
     }
   }
 
+  proof totals_follow_the_plan(old self, self, plan)
+  proof ranks_follow_the_plan(old self, self, candidates, plan, allowance)
   savings.bytes_freed = held_before - @bytes_held()
   savings
 }
@@ -65,7 +86,7 @@ pub fn Pool.compact(edit self, allowance: Size) -> Savings {
 fn Pool.candidates(self, survey: Survey) -> List<Candidate> {
   proved require survey.covers(@buffers, @slots)
 
-  claim are_distinct(result)
+  claim are_distinct(result) and @has_candidates(result)
   claim every candidate in result {
     survey.has_group(candidate.id) and @is_ready(candidate, survey.group(candidate.id))
   }
@@ -73,7 +94,11 @@ fn Pool.candidates(self, survey: Survey) -> List<Candidate> {
   ids = @buffers.ids()
   var candidates = List<Candidate>()
   for done, id in ids {
-    invariant are_distinct(candidates)
+    invariant are_distinct(candidates) and every candidate in candidates { @describes(candidate) }
+    invariant every i in 0..done {
+      if @is_worth_moving(ids[i]) { names(candidates, ids[i]) }
+    }
+
     invariant every candidate in candidates {
       ids[..done].has(candidate.id)
         and survey.has_group(candidate.id)

@@ -64,14 +64,13 @@ fn is_better(a: Candidate, b: Candidate) -> Bool {
 
 // The claims above are written in terms of these definitions, which are never compiled.
 
-// Whether `a` frees more for each byte copied, or as much for each byte and more in all.
-internal spec fn outranks(a: Candidate, b: Candidate) -> Bool {
-  if a.gain * b.cost == b.gain * a.cost {
-    a.gain > b.gain
-  } else {
-    a.gain * b.cost > b.gain * a.cost
-  }
+// Whether one buffer frees more for each byte copied, or as much for each byte and more in all.
+internal spec fn frees_more(gain: Int, cost: Int, other_gain: Int, other_cost: Int) -> Bool {
+  (ours, theirs) = (gain * other_cost, other_gain * cost)
+  if ours == theirs { gain > other_gain } else { ours > theirs }
 }
+
+spec fn outranks(a: Candidate, b: Candidate) -> Bool { frees_more(a.gain, a.cost, b.gain, b.cost) }
 
 // What a plan spends on the buffers that are at least as good as this one.
 internal spec fn spent_ahead_of(candidate: Candidate, plan: [Candidate]) -> Int {

@@ -9,7 +9,7 @@ pub module
 part compaction, loans, terms, proofs/slices, proofs/compaction
 
 import ./buffers { BufferId, Buffers, Piece, overwritten, pieces_in }
-import ./plan { Candidate, are_distinct, choose }
+import ./plan { Candidate, are_distinct, choose, frees_more, spent_ahead_of }
 import ./rope {
   Rope, bystanders_are_unchanged, each_piece_counts, max_size, piece_in_string, same_string,
   size_of, string_size,

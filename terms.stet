@@ -106,6 +106,36 @@ spec fn Pool.has_usage(self, id: BufferId, usage: BufferUsage) -> Bool {
     and usage.is_lent == (@slots.loans_of(id) > 0)
 }
 
+spec fn Pool.waste_in(self, id: BufferId) -> Int { @buffers.content(id).size - @visible_in(id) }
+
+// Whether compaction may move a buffer, and would gain by it.
+spec fn Pool.is_worth_moving(self, id: BufferId) -> Bool {
+  @waste_in(id) > 0 and @slots.loans_of(id) == 0
+}
+
+spec fn Pool.outranks(self, a: BufferId, b: BufferId) -> Bool {
+  frees_more(@waste_in(a), @visible_in(a), @waste_in(b), @visible_in(b))
+}
+
+spec fn Pool.moved(self, before: Pool, id: BufferId) -> Bool {
+  @buffers.content(id) != before.buffers.content(id)
+}
+
+// Adds up an amount for each buffer that was moved.
+spec fn Pool.total_for_moved(self, before: Pool, amount: fn(BufferId) -> Int) -> Int {
+  range_list(0, before.buffers.id_limit())
+    .sum(n => if @moved(before, BufferId(n)) { amount(BufferId(n)) } else { 0 })
+}
+
+// The bytes that were copied for the buffers that are at least as good as this one.
+spec fn Pool.copied_ahead_of(self, before: Pool, id: BufferId) -> Int {
+  @total_for_moved(before, other => if before.outranks(id, other) {
+    0
+  } else {
+    before.visible_in(other)
+  })
+}
+
 spec fn part_of(bytes: [u8], start: Int, end: Int) -> [u8] {
   if 0 <= start <= end <= bytes.size { bytes[start..end] } else { [] }
 }

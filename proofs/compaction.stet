@@ -152,3 +152,108 @@ proof fn loans_are_counted(slots: Slots, id: BufferId) {
     }
   }
 }
+
+spec fn names(candidates: [Candidate], id: BufferId) -> Bool {
+  any candidate in candidates { candidate.id == id }
+}
+
+spec fn Pool.describes(self, candidate: Candidate) -> Bool {
+  @is_worth_moving(candidate.id)
+    and candidate.cost == @visible_in(candidate.id)
+    and candidate.gain == @waste_in(candidate.id)
+}
+
+spec fn Pool.has_candidates(self, candidates: [Candidate]) -> Bool {
+  (every candidate in candidates { @describes(candidate) }) and every id: BufferId {
+    if @is_worth_moving(id) { names(candidates, id) }
+  }
+}
+
+spec fn Pool.has_carried_out(self, before: Pool, plan: [Candidate]) -> Bool {
+  (every chosen in plan { @buffers.content(chosen.id).size == chosen.cost })
+    and every id: BufferId { names(plan, id) or not @moved(before, id) }
+}
+
+spec fn Pool.follows(self, before: Pool, plan: [Candidate]) -> Bool {
+  are_distinct(plan)
+    and @has_carried_out(before, plan)
+    and every chosen in plan { before.describes(chosen) }
+}
+
+proof fn sum_by_ids(plan: [Candidate], limit: Size, amount: fn(BufferId) -> Int) {
+  require are_distinct(plan), every chosen in plan { 0 <= Int(chosen.id) < limit }
+
+  claim plan.sum(chosen => amount(chosen.id))
+    == range_list(0, limit).sum(n => if names(plan, BufferId(n)) { amount(BufferId(n)) } else { 0 })
+
+  if plan.last() is some(last) {
+    rest = plan[..plan.size - 1]
+    sum_by_ids(rest, limit, amount)
+    prove every n in 0..limit {
+      names(plan, BufferId(n)) == (names(rest, BufferId(n)) or n == Int(last.id))
+    }
+
+    prove not names(rest, last.id)
+    sum_differs_at(
+      range_list(0, limit),
+      Int(last.id),
+      n => if names(plan, BufferId(n)) { amount(BufferId(n)) } else { 0 },
+      n => if names(rest, BufferId(n)) { amount(BufferId(n)) } else { 0 },
+    )
+  }
+}
+
+proof fn total_is_the_plans(
+  before: Pool,
+  after: Pool,
+  plan: [Candidate],
+  amount: fn(BufferId) -> Int,
+) {
+  require after.follows(before, plan)
+
+  claim after.total_for_moved(before, amount) == plan.sum(chosen => amount(chosen.id))
+
+  prove every id: BufferId { after.moved(before, id) == names(plan, id) }
+
+  sum_by_ids(plan, before.buffers.id_limit(), amount)
+}
+
+proof fn totals_follow_the_plan(before: Pool, after: Pool, plan: [Candidate]) {
+  require after.follows(before, plan)
+
+  claim after.total_for_moved(before, id => before.visible_in(id))
+    == plan.sum(chosen => chosen.cost)
+  claim after.total_for_moved(before, _ => 1) == plan.size
+
+  total_is_the_plans(before, after, plan, id => before.visible_in(id))
+  total_is_the_plans(before, after, plan, _ => 1)
+}
+
+proof fn ranks_follow_the_plan(
+  before: Pool,
+  after: Pool,
+  candidates: [Candidate],
+  plan: [Candidate],
+  allowance: Int,
+) {
+  require after.follows(before, plan), before.has_candidates(candidates)
+  require every candidate in candidates {
+    plan.has(candidate) or spent_ahead_of(candidate, plan) + candidate.cost > allowance
+  }
+
+  claim every id: BufferId {
+    if before.is_worth_moving(id) and not after.moved(before, id) {
+      after.copied_ahead_of(before, id) + before.visible_in(id) > allowance
+    }
+  } by {
+    if candidates.first_where(candidate => candidate.id == id) is some(candidate) {
+      total_is_the_plans(before, after, plan, other => if before.outranks(id, other) {
+        0
+      } else {
+        before.visible_in(other)
+      })
+
+      prove after.copied_ahead_of(before, id) == spent_ahead_of(candidate, plan)
+    }
+  }
+}
