@@ -1,5 +1,8 @@
 // The backing buffers, each with a count of the pieces that refer to it.
 
+// The largest Size.
+internal const max_size = 1 << 56
+
 internal type BufferId = distinct Int
 
 // A run of bytes in one buffer. It's never empty, so whatever keeps a buffer alive sees some of it.
@@ -9,6 +12,7 @@ internal fn Piece.end(self) -> Int { @start + @size }
 
 internal fn Piece.part(self, offset: Size, size: Size) -> Piece {
   require size > 0, offset + size <= @size
+  proved require @start + @size <= max_size
 
   Piece { buffer: @buffer, start: @start + offset, size }
 }
@@ -135,7 +139,7 @@ internal fn Buffers.add(edit self, take bytes: List<u8>) -> Piece {
   claim @differs_only_in(result.buffer, old self) and @has_the_loans_of(old self)
 
   size = bytes.size
-  @bytes_held += size
+  @bytes_held = Size.of(@bytes_held + size) else panic("the buffers fit in memory")
   if @vacant.pop() is some(id) {
     edit buffer = @entries[Int(id)]
     buffer.storage = :editable(take bytes)
@@ -344,4 +348,9 @@ internal spec fn Buffers.only_freed_since(self, before: Buffers) -> Bool {
   @bytes_held <= before.bytes_held and every id: BufferId {
     if @reference_count(id) > 0 { @content(id) == before.content(id) }
   }
+}
+
+internal proof fn bytes_held_adds_up(buffers: Buffers) {
+  claim buffers.bytes_held
+    == range_list(0, buffers.id_limit()).sum(n => buffers.content(BufferId(n)).size)
 }

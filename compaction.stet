@@ -15,7 +15,30 @@ pub fn Pool.usage(self) -> List<BufferUsage> {
 }
 
 // How many of the bytes held can be seen. The rest is what compaction could free.
-pub fn Pool.bytes_visible(self) -> Size { @usage().sum(buffer => buffer.visible) }
+pub fn Pool.bytes_visible(self) -> Size {
+  claim result == @total(id => @visible_in(id))
+
+  survey = Survey.new(@buffers, @slots)
+  var visible = 0
+  for id in 0..@buffers.id_limit() {
+    invariant visible == range_list(0, id).sum(n => @visible_in(BufferId(n)))
+
+    proof no_more_is_visible_than_held(self, id + 1)
+    visible += @measure(survey, BufferId(id)).visible
+  }
+
+  proof no_more_is_visible_than_held(self, @buffers.id_limit())
+  visible
+}
+
+// In every pool, a buffer that nobody sees has been freed.
+pub proof fn unseen_buffers_are_freed(pool: Pool) {
+  claim every id: BufferId {
+    pool.visible_in(id) > 0 or pool.buffers.content(id).is_empty()
+  } by {
+    if pool.buffers.reference_count(id) > 0 { live_buffers_are_seen(pool, id) }
+  }
+}
 
 // What one call of `compact` did. `bytes_freed` is how far `bytes_held` fell.
 pub data Savings { buffers_compacted: Size = 0, bytes_copied: Size = 0, bytes_freed: Size = 0 }

@@ -26,7 +26,7 @@ internal fn choose(candidates: [Candidate], allowance: Size) -> List<Candidate> 
   var affordable = candidates.filter(candidate => candidate.cost <= allowance)
 
   // If they all fit, leaving them unsorted lets the caller go through memory in order.
-  if affordable.sum(candidate => candidate.cost) <= allowance { return affordable }
+  if affordable.sum(candidate => i128(candidate.cost)) <= allowance { return affordable }
   spec unsorted = affordable
   proof is_better_is_an_order(affordable)
   affordable.sort_with(is_better)

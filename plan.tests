@@ -30,3 +30,8 @@ test "ratios that a float would confuse are told apart" {
 test "no allowance, or no candidates, makes an empty plan" {
   expect chosen([(1, 9)], 0).is_empty() and chosen([], 9).is_empty()
 }
+
+test "costs that add up to more than an Int don't overflow" {
+  huge: Size = 1 << 56
+  expect chosen(List.filled(200, (huge, Size(1))), huge) == [0]
+}

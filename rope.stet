@@ -1,10 +1,7 @@
 // A byte string as a sequence of pieces. Each piece in a Rope holds one reference to its buffer.
 part proofs/rope
 
-import ./buffers { BufferId, Buffers, Piece, overwritten, pieces_in }
-
-// The largest Size.
-internal const max_size = 1 << 56
+import ./buffers { BufferId, Buffers, Piece, max_size, overwritten, pieces_in }
 
 // Most strings are one piece, and those need no allocation. A chain has at least two.
 internal type Rope = empty | single(Piece) | chain(Box<Deque<Link>>)
@@ -31,7 +28,7 @@ internal fn Rope.piece(self, index: Int) -> Piece {
   claim result == @pieces()[index]
 
   match self {
-    :empty => panic("an empty rope has no pieces")
+    :empty => never
     :single(piece) => piece
     :chain(links) => links[index].piece
   }

@@ -6,13 +6,16 @@
 
 pub module
 
+// Callers pass positions and sizes that they read from a network, so no guard may rest on them.
+must only panic explicitly
+
 part compaction, loans, terms, proofs/slices, proofs/compaction
 
-import ./buffers { BufferId, Buffers, Piece, overwritten, pieces_in }
+import ./buffers { BufferId, Buffers, Piece, bytes_held_adds_up, overwritten, pieces_in }
 import ./plan { Candidate, are_distinct, choose, frees_more, spent_ahead_of }
 import ./rope {
-  Rope, bystanders_are_unchanged, each_piece_counts, max_size, piece_in_string, same_string,
-  size_of, string_size,
+  Rope, bystanders_are_unchanged, each_piece_counts, piece_in_string, same_string, size_of,
+  string_size,
 }
 import ./sightings { Sighting, is_seen, pack, seen_below, sees_the_same, visible_size }
 import ./slots { Holder, Slots }
@@ -35,9 +38,7 @@ pub unique type Pool {
   claim every id: BufferId { @buffers.loan_count(id) == @slots.loans_of(id) }
 
   // No piece reaches past the end of its buffer, or into one that has been freed.
-  claim every slot in 0..@slots.entries.size {
-    every piece in @slots.pieces(slot) { @buffers.holds(piece) }
-  }
+  claim @slots.lie_within(@buffers)
 
   // A lent buffer stays put until its loan is given back.
   claim every pub method except [give_back] {
@@ -333,7 +334,12 @@ pub Chunks is Iterator {
 }
 
 // The total size of the backing buffers that are alive. This takes constant time.
-pub fn Pool.bytes_held(self) -> Size { @buffers.bytes_held }
+pub fn Pool.bytes_held(self) -> Size {
+  claim result == @total(id => @buffers.content(id).size)
+
+  proof bytes_held_adds_up(@buffers)
+  @buffers.bytes_held
+}
 
 // How many handles and loans are out. If this only grows, the program is dropping handles.
 pub fn Pool.handle_count(self) -> Size { @slots.used_count() }

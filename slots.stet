@@ -1,6 +1,6 @@
 // The table of a pool's strings. Each handle and each loan has a slot in it.
-import ./buffers { BufferId, Piece, pieces_in }
-import ./rope { Rope, max_size, size_of }
+import ./buffers { BufferId, Buffers, Piece, max_size, pieces_in }
+import ./rope { Rope, size_of }
 
 internal type Holder = nobody | handle | loan
 internal data Slot { holder: Holder, rope: Rope }
@@ -97,6 +97,12 @@ internal spec fn Slots.is_sound(self) -> Bool {
   })
     and (every slot in @vacant { slot < @entries.size and @entries[slot].holder == :nobody })
     and @vacant.all_distinct(slot => slot)
+}
+
+internal spec fn Slots.lie_within(self, buffers: Buffers) -> Bool {
+  every slot in 0..@entries.size {
+    every piece in @pieces(slot) { buffers.holds(piece) }
+  }
 }
 
 // How many pieces, of all the handles and loans, lie in a buffer.

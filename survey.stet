@@ -17,6 +17,7 @@ internal type Survey {
 // end of its group, and moves down as the group is filled.
 internal fn Survey.new(buffers: Buffers, slots: Slots) -> Survey {
   proved require every id: BufferId { buffers.reference_count(id) == slots.references_to(id) }
+  proved require slots.lie_within(buffers)
 
   claim result.covers(buffers, slots)
 
@@ -76,7 +77,7 @@ fn group_ends(buffers: Buffers) -> List<Size> {
       end <= total and end == group_start(ends, n) + buffers.reference_count(BufferId(n))
     }
 
-    total += buffers.references(BufferId(id))
+    total = Size.of(total + buffers.references(BufferId(id))) else panic("the pieces fit in memory")
     ends.push(total)
   }
 

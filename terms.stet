@@ -106,6 +106,11 @@ spec fn Pool.has_usage(self, id: BufferId, usage: BufferUsage) -> Bool {
     and usage.is_lent == (@slots.loans_of(id) > 0)
 }
 
+// Adds up an amount for each buffer, alive or not.
+spec fn Pool.total(self, amount: fn(BufferId) -> Int) -> Int {
+  range_list(0, @buffers.id_limit()).sum(n => amount(BufferId(n)))
+}
+
 spec fn Pool.waste_in(self, id: BufferId) -> Int { @buffers.content(id).size - @visible_in(id) }
 
 // Whether compaction may move a buffer, and would gain by it.
@@ -123,8 +128,7 @@ spec fn Pool.moved(self, before: Pool, id: BufferId) -> Bool {
 
 // Adds up an amount for each buffer that was moved.
 spec fn Pool.total_for_moved(self, before: Pool, amount: fn(BufferId) -> Int) -> Int {
-  range_list(0, before.buffers.id_limit())
-    .sum(n => if @moved(before, BufferId(n)) { amount(BufferId(n)) } else { 0 })
+  before.total(id => if @moved(before, id) { amount(id) } else { 0 })
 }
 
 // The bytes that were copied for the buffers that are at least as good as this one.

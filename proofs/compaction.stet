@@ -95,6 +95,19 @@ proof fn a_seen_byte_counts(pool: Pool, id: BufferId, at: Int) {
   count_range(positions, each => pool.sees(id, each))
 }
 
+proof fn no_more_is_visible_than_held(pool: Pool, limit: Int) {
+  require 0 <= limit <= pool.buffers.id_limit()
+
+  claim 0 <= range_list(0, limit).sum(n => pool.visible_in(BufferId(n))) <= pool.buffers.bytes_held
+
+  bytes_held_adds_up(pool.buffers)
+  sum_le(
+    range_list(0, limit),
+    n => pool.visible_in(BufferId(n)),
+    n => pool.buffers.content(BufferId(n)).size,
+  )
+}
+
 proof fn survey_stays_true(
   before: Slots,
   after: Slots,
