@@ -216,6 +216,7 @@ pub fn Pool.write(edit self, edit handle: Handle, at: Int, bytes: [u8]) fails Ou
 // Orders two strings byte by byte. A string comes before any longer one that starts with it.
 pub fn Pool.compare(self, a: Handle, b: Handle) -> Order {
   claim result == order_of(@bytes_of(a), @bytes_of(b))
+  claim terminates
 
   var left = @chunks(a), right = @chunks(b)
   var xs = left.next(), ys = right.next()
@@ -253,10 +254,12 @@ pub fn Pool.equals(self, a: Handle, b: Handle) -> Bool {
 // Whether a string has just these bytes.
 pub fn Pool.equals_bytes(self, handle: Handle, bytes: [u8]) -> Bool {
   claim result == (@bytes_of(handle) == bytes)
+  claim terminates
 
   var rest = bytes
   for chunk in @chunks(handle) {
     invariant (_rest.bytes_left() == rest) == (@bytes_of(handle) == bytes)
+    decreases _rest.bytes_left().size
 
     rest = rest.strip_prefix(chunk) else return false
   }
@@ -295,11 +298,13 @@ pub fn Pool.get(self, handle: Handle, at: Int) -> u8? {
 // Copies a string's bytes out of the pool.
 pub fn Pool.to_list(self, handle: Handle) -> List<u8> {
   claim result == @bytes_of(handle)
+  claim terminates
 
   var bytes = List<u8>()
   bytes.reserve_exact(handle.size)
   for chunk in @chunks(handle) {
     invariant bytes + _rest.bytes_left() == @bytes_of(handle)
+    decreases _rest.bytes_left().size
 
     bytes.extend(chunk)
   }
