@@ -98,11 +98,7 @@ internal fn Buffers.ids(self) -> List<BufferId> {
 
   var ids = List<BufferId>()
   for id, buffer in @entries {
-    invariant ids.all_distinct(each => each)
     invariant every earlier in ids { Int(earlier) < id and @reference_count(earlier) > 0 }
-    invariant every n in 0..id {
-      if @entries[n].references > 0 { ids.has(BufferId(n)) }
-    }
 
     if buffer.references > 0 { ids.push(BufferId(id)) }
   }

@@ -82,21 +82,18 @@ pub fn Pool.compact(edit self, allowance: Size) -> Savings {
   held_before = @bytes_held()
   var savings = Savings {}, starts = List<Size>()
   for done, candidate in plan {
-    invariant @keeps_all(old self) and every loan: Loan { @keeps_loan(old self, loan) }
-    invariant @bytes_held() <= held_before
     invariant savings.bytes_copied == plan[..done].sum(chosen => chosen.cost)
-    invariant savings.buffers_compacted == done
-    invariant @has_carried_out(old self, plan[..done])
+
+    // Each move keeps the promises by itself.
+    invariant @keeps_all(old self) and every loan: Loan { @keeps_loan(old self, loan) }
+
+    // One survey serves for the whole plan, since a move leaves the other buffers' pieces alone.
     invariant every i in done..plan.size { @is_ready(plan[i], survey.group(plan[i].id)) }
 
-    spec before = self
     id = candidate.id
     @move_survivors(candidate, survey.of(id), edit starts)
     savings.buffers_compacted += 1
     savings.bytes_copied += @buffers.bytes(id).size
-    prove every i in done + 1..plan.size { @is_ready(plan[i], survey.group(plan[i].id)) } by {
-      survey_stays_true(before.slots, @slots, id, survey.group(plan[i].id), plan[i].id)
-    }
   }
 
   proof totals_follow_the_plan(old self, self, plan)
@@ -158,7 +155,6 @@ fn Pool.move_survivors(
   claim moves_only(moved, (old self).slots, @slots)
 
   id = candidate.id
-  proof survey_measures(self, sightings, id)
   proof loans_are_counted(@slots, id)
   packed = pack(@buffers.bytes(id), sightings, edit starts)
   @buffers.shrink(id, take packed)

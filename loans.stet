@@ -89,7 +89,6 @@ fn end_loans(edit buffers: Buffers, rope: Rope) {
   }
 
   for index in 0..rope.piece_count() {
-    invariant buffers.differs_only_in_loans(old buffers)
     invariant every id: BufferId {
       buffers.loan_count(id) == (old buffers).loan_count(id) - pieces_in(rope.pieces()[..index], id)
     }

@@ -27,8 +27,6 @@ internal fn choose(candidates: [Candidate], allowance: Size) -> List<Candidate> 
 
   // If they all fit, leaving them unsorted lets the caller go through memory in order.
   if affordable.sum(candidate => i128(candidate.cost)) <= allowance { return affordable }
-  spec unsorted = affordable
-  proof is_better_is_an_order(affordable)
   affordable.sort_with(is_better)
   var plan = List<Candidate>(), left = allowance
   for done, candidate in affordable {
@@ -38,13 +36,9 @@ internal fn choose(candidates: [Candidate], allowance: Size) -> List<Candidate> 
     }
 
     invariant if are_distinct(affordable) { are_distinct(plan) }
-    invariant every i in 0..done {
-      plan.has(affordable[i])
-        or spent_ahead_of(affordable[i], plan) + affordable[i].cost > allowance
-    }
 
+    // This is why a candidate that doesn't fit can only have lost to ones that are as good.
     prove every chosen in plan { not outranks(candidate, chosen) }
-    prove spent_ahead_of(candidate, plan) == plan.sum(chosen => chosen.cost)
     if candidate.cost <= left {
       plan.push(candidate)
       left -= candidate.cost
@@ -81,8 +75,4 @@ internal spec fn are_distinct(candidates: [Candidate]) -> Bool {
   every j in 0..candidates.size {
     every i in 0..j { candidates[i].id != candidates[j].id }
   }
-}
-
-proof fn is_better_is_an_order(candidates: [Candidate]) {
-  claim is_strict_weak_order(candidates, is_better)
 }

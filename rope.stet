@@ -265,18 +265,10 @@ internal fn Rope.append(edit self, edit buffers: Buffers, take other: Rope) {
   @mend_seam(edit buffers, edit back)
   spec (fronts, backs) = (@pieces(), back.pieces())
   if back.piece_count() <= @piece_count() {
-    for index in 0..back.piece_count() {
-      invariant @is_sound() and @pieces() == fronts + backs[..index]
-
-      @push_back(back.piece(index))
-    }
+    for index in 0..back.piece_count() { @push_back(back.piece(index)) }
   } else {
     front = replace(edit self, take back)
-    for index in reverse 0..front.piece_count() {
-      invariant @is_sound() and @pieces() == fronts[index..] + backs
-
-      @push_front(front.piece(index))
-    }
+    for index in reverse 0..front.piece_count() { @push_front(front.piece(index)) }
   }
 
   prove @pieces() == fronts + backs

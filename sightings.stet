@@ -12,20 +12,17 @@ internal fn visible_size(buffer_size: Size, sightings: [Sighting]) -> Size {
 
   var size = 0, reached = 0
   for done, sighting in sightings {
-    invariant 0 <= size <= reached <= buffer_size
     invariant size == seen_below(sightings, reached)
     invariant every i in 0..done { sightings[i].end <= reached }
 
     if sighting.end > reached {
       start = max(sighting.start, reached)
       proof gap_adds_nothing(sightings, reached, start)
-      proof seen_run_adds_its_size(sightings, start, sighting.end)
       size += sighting.end - start
       reached = sighting.end
     }
   }
 
-  proof gap_adds_nothing(sightings, reached, buffer_size)
   size
 }
 
@@ -67,7 +64,6 @@ internal fn pack(bytes: [u8], sightings: [Sighting], edit starts: List<Size>) ->
     starts.push(packed.size - (reached - sighting.start))
   }
 
-  proof gap_adds_nothing(sightings, reached, bytes.size)
   packed
 }
 
@@ -102,13 +98,4 @@ proof fn gap_adds_nothing(sightings: [Sighting], start: Int, end: Int) {
   claim seen_below(sightings, end) == seen_below(sightings, start)
 
   if start < end { gap_adds_nothing(sightings, start, end - 1) }
-}
-
-proof fn seen_run_adds_its_size(sightings: [Sighting], start: Int, end: Int) {
-  require 0 <= start <= end
-  require any seen in sightings { seen.start <= start and end <= seen.end }
-
-  claim seen_below(sightings, end) == seen_below(sightings, start) + end - start
-
-  if start < end { seen_run_adds_its_size(sightings, start, end - 1) }
 }

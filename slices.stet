@@ -247,7 +247,6 @@ pub fn Pool.equals(self, a: Handle, b: Handle) -> Bool {
   _ = @slot_of(a)
   _ = @slot_of(b)
   proof slots_are_backed(self, a.slot, no_slot)
-  proof slots_are_backed(self, b.slot, no_slot)
   a.size == b.size and @compare(a, b) == :equal
 }
 
@@ -288,7 +287,6 @@ pub fn Pool.get(self, handle: Handle, at: Int) -> u8? {
   claim result == @bytes_of(handle).get(at)
 
   rope = @slots.entries[@slot_of(handle)].rope
-  proof slots_are_backed(self, handle.slot, no_slot)
   if not 0 <= at < handle.size { return none }
   (index, offset) = rope.locate(at)
   proof piece_in_string(@buffers, rope.pieces(), index)
@@ -342,7 +340,6 @@ pub Chunks is Iterator {
 pub fn Pool.bytes_held(self) -> Size {
   claim result == @total(id => @buffers.content(id).size)
 
-  proof bytes_held_adds_up(@buffers)
   @buffers.bytes_held
 }
 

@@ -73,9 +73,6 @@ fn group_ends(buffers: Buffers) -> List<Size> {
   var ends = List<Size>(), total: Size = 0
   for id in 0..buffers.id_limit() {
     invariant ends.size == id and total == group_start(ends, id) and is_ascending(ends)
-    invariant every n, end in ends {
-      end <= total and end == group_start(ends, n) + buffers.reference_count(BufferId(n))
-    }
 
     total = Size.of(total + buffers.references(BufferId(id))) else panic("the pieces fit in memory")
     ends.push(total)
@@ -100,10 +97,7 @@ fn Survey.sort_groups(edit self) {
       is_sorted_from(@group(BufferId(n)), (old self).group(BufferId(n)))
     }
 
-    spec before = self
     @sightings[@bounds[id]..@bounds[id + 1]].sort_by_int(sighting => sighting.start)
-    prove every n in 0..id { @group(BufferId(n)) == before.group(BufferId(n)) }
-    prove before.group(BufferId(id)) == (old self).group(BufferId(id))
   }
 }
 

@@ -9,20 +9,7 @@ proof fn survey_measures(pool: Pool, sightings: [Sighting], id: BufferId) {
   claim every sighting in sightings { sighting.start < sighting.end <= size }
   claim seen_below(sightings, size) == pool.visible_in(id)
 
-  prove every at in 0..size { is_seen(sightings, at) == pool.sees(id, at) } by {
-    survey_sees_the_same(pool, sightings, id, at)
-  }
-
-  prove every end in 0..=size {
-    seen_below(sightings, end) == range_list(0, end).count(at => pool.sees(id, at))
-  }
-}
-
-proof fn survey_sees_the_same(pool: Pool, sightings: [Sighting], id: BufferId, at: Int) {
-  require is_survey_of(sightings, pool.slots, id)
-
-  claim if is_seen(sightings, at) { pool.sees(id, at) }
-  claim if pool.sees(id, at) { is_seen(sightings, at) }
+  prove every at in 0..size { is_seen(sightings, at) == pool.sees(id, at) }
 }
 
 // Whether a buffer can be compacted as planned, with these sightings.
@@ -92,7 +79,6 @@ proof fn a_seen_byte_counts(pool: Pool, id: BufferId, at: Int) {
   claim pool.visible_in(id) > 0
 
   prove positions[at] == at
-  count_range(positions, each => pool.sees(id, each))
 }
 
 proof fn no_more_is_visible_than_held(pool: Pool, limit: Int) {
@@ -106,18 +92,6 @@ proof fn no_more_is_visible_than_held(pool: Pool, limit: Int) {
     n => pool.visible_in(BufferId(n)),
     n => pool.buffers.content(BufferId(n)).size,
   )
-}
-
-proof fn survey_stays_true(
-  before: Slots,
-  after: Slots,
-  moved: BufferId,
-  sightings: [Sighting],
-  id: BufferId,
-) {
-  require moves_only(moved, before, after), id != moved, is_survey_of(sightings, before, id)
-
-  claim is_survey_of(sightings, after, id)
 }
 
 proof fn pieces_see_the_same(
@@ -202,11 +176,7 @@ proof fn sum_by_ids(plan: [Candidate], limit: Size, amount: fn(BufferId) -> Int)
   if plan.last() is some(last) {
     rest = plan[..plan.size - 1]
     sum_by_ids(rest, limit, amount)
-    prove every n in 0..limit {
-      names(plan, BufferId(n)) == (names(rest, BufferId(n)) or n == Int(last.id))
-    }
 
-    prove not names(rest, last.id)
     sum_differs_at(
       range_list(0, limit),
       Int(last.id),

@@ -29,8 +29,6 @@ internal proof fn piece_in_string(buffers: Buffers, pieces: [Piece], index: Int)
       + buffers.string(pieces[index + 1..])
   claim buffers.string(pieces[..index]).size == size_of(pieces[..index])
 
-  prove pieces == pieces[..index] + [pieces[index]] + pieces[index + 1..]
-
   string_size(buffers, pieces[..index])
 }
 
@@ -51,7 +49,6 @@ proof fn survivors_are_unchanged(before: Buffers, after: Buffers, pieces: [Piece
   claim after.backs(pieces) and after.string(pieces) == before.string(pieces)
 
   each_piece_counts(pieces)
-  same_string(before, after, pieces)
 }
 
 // When some pieces are exchanged, any others keep their bytes.
@@ -70,9 +67,6 @@ internal proof fn bystanders_are_unchanged(
 
   claim every piece in others { after.content(piece.buffer) == before.content(piece.buffer) }
   claim after.string(others) == before.string(others)
-
-  each_piece_counts(others)
-  same_string(before, after, others)
 }
 
 proof fn one_piece_written(
@@ -96,8 +90,6 @@ proof fn one_piece_written(
     == overwritten(before.string(pieces), size_of(pieces[..index]) + offset, bytes)
 
   (front, back) = (pieces[..index], pieces[index + 1..])
-  prove pieces == front + [pieces[index]] + back
-  prove now == front + [written] + back
   bystanders_are_unchanged(before, after, [pieces[index]], [written], front)
   bystanders_are_unchanged(before, after, [pieces[index]], [written], back)
   piece_in_string(before, pieces, index)
@@ -123,6 +115,4 @@ proof fn neighbors_merge(
   require both.buffer == a.buffer, both.start == a.start, both.size == a.size + b.size
 
   claim buffers.string(front + [both] + back) == buffers.string(front + [a, b] + back)
-
-  prove buffers.string([both]) == buffers.string([a, b])
 }

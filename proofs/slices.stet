@@ -39,7 +39,6 @@ proof fn slots_are_backed(pool: Pool, a: Int, b: Int) {
   }
 
   string_size(pool.buffers, pool.slots.pieces(a))
-  string_size(pool.buffers, pool.slots.pieces(b))
 }
 
 // Each piece in another slot is a reference that the exchange didn't have, which protects its
