@@ -13,10 +13,7 @@ part compaction, loans, terms, proofs/slices, proofs/compaction
 
 import ./buffers { BufferId, Buffers, Piece, bytes_held_adds_up, overwritten, pieces_in }
 import ./plan { Candidate, are_distinct, choose, frees_more, spent_ahead_of }
-import ./rope {
-  Rope, bystanders_are_unchanged, each_piece_counts, piece_in_string, same_string, size_of,
-  string_size,
-}
+import ./rope { Rope, bystanders_are_unchanged, piece_in_string, same_string, size_of, string_size }
 import ./sightings { Sighting, is_seen, pack, seen_below, sees_the_same, visible_size }
 import ./slots { Holder, Slots }
 import ./survey { Survey, is_sighting_of, is_survey_of, lists }

@@ -1,5 +1,5 @@
 // Finding the pieces that lie in each buffer.
-import ./buffers { BufferId, Buffers, Piece, pieces_in }
+import ./buffers { BufferId, Buffers, pieces_in }
 import ./sightings { Sighting }
 import ./slots { Slots }
 
