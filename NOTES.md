@@ -16,9 +16,14 @@
 5. Cutting, joining and comparing give the answers that plain byte strings would, without copying
    any bytes.
 6. A byte that several handles see is counted once, and a buffer that nobody sees is freed.
+7. No position that I pass, however wild, makes a call panic.
 
 ## Other rules
 - A call that fails with `OutOfRange` changes nothing.
+- A handle or a loan of another pool panics before anything changes, unless its range is refused
+  first. Two pools can draw the same id, as from a seeded `Random`. Then a stray handle is still
+  refused, unless one of the pool's own has the same slot and size, and it's taken for that one.
+- Joining panics, before any string changes, if the result would have more than 2^56 bytes.
 - Joining makes the two pieces at the seam into one if they're next to each other in one buffer.
 - A write overwrites, and never grows a string. It copies each piece that it touches whose buffer
   has any other reference, even one that sees none of the written bytes, so it can raise the memory

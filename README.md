@@ -58,8 +58,8 @@ then, and not after each read. bench/main.stet gave these times on one core:
 
 | Work | Time |
 |-|-|
-| Slice and release | 22 ns |
-| Split, and join again | 40 ns |
+| Slice and release | 23 ns |
+| Split, and join again | 43 ns |
 | Read a random byte of a string of a million pieces | 1.2 µs |
 | Compact 512 MiB in 8,192 buffers, with a survivor in each | 10 ms |
 | Compact 512 MiB in 8 buffers, with a million survivors | 120 ms |
@@ -68,24 +68,41 @@ then, and not after each read. bench/main.stet gave these times on one core:
 In a release build, compacting those 8,192 reads took the process from 518 MiB resident to 28 MiB.
 
 ## How far you can trust it
-**Proved,** for calls that return:
-- Given the ranges that are seen in a buffer, its visible size counts each of their bytes once.
-- Packing a buffer keeps the bytes of each of those ranges, at the place that it reports. The packed
-  buffer has just the visible size, so it's never larger.
-- The buffers chosen for compaction cost no more than the allowance in total, and no candidate is
-  left out that the rest of the allowance would have paid for.
+**Proved** of the public calls, for any pool and any arguments, when the call returns or fails. The
+claims are at the top of each call, and terms.stet defines their words.
+- **Compaction** changes no handle's bytes, never raises `bytes_held`, and copies no more than the
+  allowance. A buffer that it moves ends up with just its visible size. The `Savings` count what was
+  really moved and freed.
+- **The best buffers go first.** One that isn't lent and has bytes that nothing sees is only passed
+  over if those that are at least as good left no room for it.
+- **A write** changes just the bytes that you asked it to, and alters no other handle.
+- **A lent buffer stays put.** A loan reads the bytes that its handle had. Until it's given back, no
+  call frees, compacts or overwrites a buffer that it reads.
+- **Cutting and joining** give the bytes that plain strings would, alter no other handle, and make
+  or change no buffer. Adopting, releasing and lending alter no other handle either.
+- **Reading, searching and comparing** give the answers that plain strings would.
+- **A range** fails just when it's outside its string, and then nothing changes.
+- **A buffer's count of references** is the number of pieces in it, and a buffer that nothing sees
+  has been freed. `usage` and `bytes_visible` count each visible byte once, and `bytes_held` is the
+  total size of the buffers.
+- **No index, range or sum can panic,** whatever position you pass, apart from the run-time checks
+  below.
 
-**Only tested,** mostly against plain lists over generated steps (tests/model.tests):
-- Finding a buffer's ranges, and pointing each handle at its packed bytes. So the whole rule that
-  compaction changes no handle's bytes rests on tests too, as do the bytes that it really copies and
-  the savings that it reports.
-- That the best buffers go first, and that lent ones are passed over.
-- Cutting, joining, comparing and reference counting, and that they copy no bytes.
-- That a write alters no other handle or loan.
+The proofs are about values, so they don't see addresses, allocations or time. They take a handle to
+be whatever has a slot in the pool's table, and rely on the compiler to stop two from sharing one.
+
+**Only tested,** mostly against a plain model over generated steps (tests/model.tests):
+- That adopting, cutting, joining, comparing and lending make no copy behind the scenes. So it's
+  only tested that a loan reads the buffer's own memory, and not a copy of it.
+- That a write copies no more than NOTES.md says, and that a join merges pieces which are adjacent.
+- `handle_count`, and that no call leaves a hidden handle behind.
+- That a pool never refuses a handle of its own, and the wording of messages.
 - That freed memory is really reused, over 2 GiB of reads (test/hoard.stet).
 
-**Checked at run time,** with a panic: a handle is used only with its own pool, and compaction only
-ever replaces a buffer that isn't lent, with a smaller one.
+**Checked at run time,** with a panic:
+- A handle or a loan is used only with its own pool (tests/other_pool.tests tries every call).
+- An allowance is a `Size`, from 0 to 2^56. Use `Size.of` on one that comes from outside.
+- Neither a string nor a pool has more than 2^56 bytes or pieces, and no counter overflows.
 
-**Refused by the compiler:** copying a handle, using one after its release, and dropping a loan
-without giving it back.
+**Refused by the compiler** (test/misuse.sh): copying a handle, using one after its release,
+dropping a loan without giving it back, and reading its chunks after it's back.
