@@ -75,3 +75,11 @@ test "every call refuses a handle or a loan of another pool" {
   expect tasks.isolated(() => misuse(call)) fails tasks.StopReport { .. }
   expect runtime.last_stop()?.message == "this handle belongs to another pool"
 }
+
+// A test that has parameters gets generated random numbers too, which often repeat. A user's own
+// tests are where a stray handle should be caught, so pools have to stay apart there.
+test "pools are told apart in a test with generated inputs" (call: Call) {
+  sim.allow_panics(1)
+  expect tasks.isolated(() => misuse(call)) fails tasks.StopReport { .. }
+  expect runtime.last_stop()?.message == "this handle belongs to another pool"
+}
