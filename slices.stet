@@ -11,6 +11,7 @@ must only panic explicitly
 
 part compaction, loans, terms, proofs/slices, proofs/compaction
 
+import clock { random_id }
 import ./buffers { BufferId, Buffers, Piece, bytes_held_adds_up, overwritten, pieces_in }
 import ./plan { Candidate, are_distinct, choose, frees_more, spent_ahead_of }
 import ./rope { Rope, bystanders_are_unchanged, piece_in_string, same_string, size_of, string_size }
@@ -55,7 +56,7 @@ OutOfRange is Shown {
 
 // The random id lets a pool tell its own handles from another's.
 pub fn Pool.new() -> Pool uses Random {
-  Pool { id: Random.below(Int.max_value()), buffers: Buffers.new(), slots: Slots.new() }
+  Pool { id: random_id(Int.max_value()), buffers: Buffers.new(), slots: Slots.new() }
 }
 
 // Makes `buffer` a backing buffer, without copying it. The pool can't see a list's spare capacity,
