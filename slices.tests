@@ -225,6 +225,14 @@ test "a write that doesn't fit changes nothing" {
   expect pool.text(word) == "heron"
 }
 
+test "a write that's refused reports the range that it was asked for" {
+  var pool = Pool.new()
+  var word = pool.copy_in("heron")
+  (start, end) = each((4, 6), (7, 9), (-1, 1), (Int.max_value() - 1, Int.max_value()))
+  expect pool.write(edit word, start, "xy") fails OutOfRange { .. }
+  pool.write(edit word, start, "xy") catch e { expect e == OutOfRange { start, end, size: 5 } }
+}
+
 fn Loan.text(self) -> Text { concat(@chunks()).utf8_lossy() }
 
 test "a loan outlasts writes to its handle, and the handle itself" {
