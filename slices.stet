@@ -98,6 +98,7 @@ pub fn Pool.share(edit self, handle: Handle) -> Handle {
 // Returns a new handle to the bytes from `start` up to `end`.
 pub fn Pool.slice(edit self, handle: Handle, start: Int, end: Int) -> Handle fails OutOfRange {
   claim fails == not 0 <= start <= end <= handle.size
+  claim if fails OutOfRange(range) { range.reports(start, end, handle.size) }
   claim if fails { identical(self, old self) }
   claim if succeeds {
     @made(old self, result, part_of((old self).bytes_of(handle), start, end))
@@ -112,6 +113,7 @@ pub fn Pool.slice(edit self, handle: Handle, start: Int, end: Int) -> Handle fai
 // Narrows a handle to its bytes from `start` up to `end`.
 pub fn Pool.trim(edit self, edit handle: Handle, start: Int, end: Int) fails OutOfRange {
   claim fails == not 0 <= start <= end <= old handle.size
+  claim if fails OutOfRange(range) { range.reports(start, end, old handle.size) }
   claim if fails { identical((self, handle), old (self, handle)) }
   claim if succeeds {
     @changed(old self, old handle, handle, part_of((old self).bytes_of(old handle), start, end))
@@ -133,6 +135,7 @@ pub fn Pool.trim(edit self, edit handle: Handle, start: Int, end: Int) fails Out
 pub fn Pool.split_to(edit self, edit handle: Handle, at: Int) -> Handle fails OutOfRange {
   spec whole = (old self).bytes_of(old handle)
   claim fails == not 0 <= at <= old handle.size
+  claim if fails OutOfRange(range) { range.reports(0, at, old handle.size) }
   claim if fails { identical((self, handle), old (self, handle)) }
   claim if succeeds { @made(old self, result, part_of(whole, 0, at)) }
   claim if succeeds {
@@ -150,6 +153,7 @@ pub fn Pool.split_to(edit self, edit handle: Handle, at: Int) -> Handle fails Ou
 pub fn Pool.split_off(edit self, edit handle: Handle, at: Int) -> Handle fails OutOfRange {
   spec whole = (old self).bytes_of(old handle)
   claim fails == not 0 <= at <= old handle.size
+  claim if fails OutOfRange(range) { range.reports(at, old handle.size, old handle.size) }
   claim if fails { identical((self, handle), old (self, handle)) }
   claim if succeeds { @made(old self, result, part_of(whole, at, whole.size)) }
   claim if succeeds {
@@ -196,6 +200,7 @@ pub fn Pool.join(edit self, front: Handle, back: Handle) -> Handle {
 // it touches is first copied if its buffer is shared.
 pub fn Pool.write(edit self, edit handle: Handle, at: Int, bytes: [u8]) fails OutOfRange {
   claim fails == not 0 <= at <= old handle.size - bytes.size
+  claim if fails OutOfRange(range) { range.reports(at, at + bytes.size, old handle.size) }
   claim if fails { identical((self, handle), old (self, handle)) }
   claim if succeeds {
     @changed(old self, old handle, handle, overwritten((old self).bytes_of(old handle), at, bytes))

@@ -23,6 +23,11 @@ spec fn order_of(a: [u8], b: [u8]) -> Order {
   if a == b { :equal } else if a.less(b) { :less } else { :greater }
 }
 
+// Whether this is the range that was asked for, as far as an Int can say.
+spec fn OutOfRange.reports(self, start: Int, end: Int, size: Int) -> Bool {
+  @start == start and @end == min(end, Int.max_value()) and @size == size
+}
+
 // Whether this is a new handle to these bytes.
 spec fn Pool.made(self, before: Pool, handle: Handle, bytes: [u8]) -> Bool {
   before.slots.holder(handle.slot) == :nobody
