@@ -208,8 +208,7 @@ pub fn Pool.write(edit self, edit handle: Handle, at: Int, bytes: [u8]) fails Ou
 
   claim @keeps_all_but(old self, handle)
 
-  check_range(handle, at, at)  // This comes first, so that the sum below can't overflow.
-  check_range(handle, at, at + bytes.size)
+  check_range(handle, at, at.saturating_add(bytes.size))  // No string reaches the largest Int.
   slot = @slot_of(handle)
   proof slots_are_backed(self, slot, no_slot)
   @slots.entries[slot].rope.write(edit @buffers, at, bytes)
