@@ -1,0 +1,32 @@
+// Checks what the proofs can't see: the memory that the pool really uses, and the work that it
+// does.
+import slices { Handle, Pool }
+import tasks
+
+// Makes a string that came in many reads of 10 bytes.
+fn message_of(edit pool: Pool, reads: Int) -> Handle {
+  var message = pool.copy_in("")
+  for _ in 0..reads {
+    next = pool.copy_in("0123456789")
+    pool.append(edit message, next)
+  }
+
+  message
+}
+
+fn keep_an_id_from_each(messages: Int) -> Size {
+  var pool = Pool.new(), ids = List<Handle>()
+  for _ in 0..messages {
+    var id = message_of(edit pool, 2000)
+    pool.trim(edit id, 5, 25)
+    ids.push(id)
+    _ = pool.compact(20)
+  }
+
+  pool.bytes_held()
+}
+
+test "small survivors of strings of many pieces fit in a little memory" {
+  limits = tasks.Limits { memory: 4 << 20 }
+  expect tasks.isolated(limits: limits, () => keep_an_id_from_each(200)) == 200 * 20
+}
