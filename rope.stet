@@ -4,7 +4,11 @@ part proofs/rope
 import ./buffers { BufferId, Buffers, Piece, max_size, overwritten, pieces_in }
 
 // Most strings are one piece, and those need no allocation. A chain has at least two.
-internal type Rope = empty | single(Piece) | chain(Box<Deque<Link>>)
+internal type Rope = empty | single(Piece) | chain(Box<Chain>)
+
+// A deque keeps room for the most links that it has had, and doesn't reveal how many that is. So
+// `room` keeps count.
+type Chain { links: Deque<Link>, room: Size }
 
 // Positions count bytes from an arbitrary origin, so that either end of a chain can change without
 // renumbering the rest. Only their differences matter, so they wrap, as TCP's sequence numbers do.
@@ -18,7 +22,7 @@ internal fn Rope.piece_count(self) -> Size {
   match self {
     :empty => 0
     :single(_) => 1
-    :chain(links) => links.size
+    :chain(chain) => chain.links.size
   }
 }
 
@@ -30,7 +34,7 @@ internal fn Rope.piece(self, index: Int) -> Piece {
   match self {
     :empty => never
     :single(piece) => piece
-    :chain(links) => links[index].piece
+    :chain(chain) => chain.links[index].piece
   }
 }
 
@@ -44,7 +48,7 @@ internal fn Rope.size(self) -> Int {
   match self {
     :empty => 0
     :single(piece) => piece.size
-    :chain(links) => links[links.size - 1].end() -% links[0].position
+    :chain(Chain { links, .. }) => links[links.size - 1].end() -% links[0].position
   }
 }
 
@@ -54,7 +58,7 @@ internal fn Rope.locate(self, at: Size) -> (Size, Size) {
 
   claim if at < size_of(@pieces()) { is_place(@pieces(), at, result.0, result.1) }
 
-  :chain(links) = self else return (0, at)
+  :chain(Chain { links, .. }) = self else return (0, at)
   origin = links[0].position
   var low = 0, high = links.size
 
@@ -244,7 +248,7 @@ internal fn Rope.repoint(edit self, index: Int, piece: Piece) {
 
   claim @is_sound() and @pieces() == (old self).pieces().with_item_at(index, piece)
 
-  if edit self is :chain(links) { links[index].piece = piece } else { self = :single(piece) }
+  if edit self is :chain(chain) { chain.links[index].piece = piece } else { self = :single(piece) }
 }
 
 // Moves the pieces of the rope that has fewer, so building a string from either end is linear.
@@ -318,7 +322,7 @@ fn Rope.resize_first(edit self, piece: Piece) {
 
   claim @is_sound() and @pieces() == [piece] + (old self).pieces()[1..]
 
-  if edit self is :chain(links) {
+  if edit self is :chain(Chain { links, .. }) {
     links.set(0, Link { position: links[0].end() -% piece.size, piece })
   } else {
     self = :single(piece)
@@ -330,7 +334,7 @@ fn Rope.resize_last(edit self, piece: Piece) {
 
   claim @is_sound() and @pieces() == all_but_last((old self).pieces()) + [piece]
 
-  if edit self is :chain(links) {
+  if edit self is :chain(Chain { links, .. }) {
     links[links.size - 1].piece = piece
   } else {
     self = :single(piece)
@@ -345,7 +349,10 @@ fn Rope.push_front(edit self, piece: Piece) {
   match edit self {
     :empty => self = :single(piece)
     :single(second) => self = pair(piece, second)
-    :chain(links) => links.push_front(Link { position: links[0].position -% piece.size, piece })
+    :chain(Chain { links, room }) => {
+      links.push_front(Link { position: links[0].position -% piece.size, piece })
+      room = max(room, links.size)
+    }
   }
 }
 
@@ -357,7 +364,10 @@ fn Rope.push_back(edit self, piece: Piece) {
   match edit self {
     :empty => self = :single(piece)
     :single(first) => self = pair(first, piece)
-    :chain(links) => links.push_back(Link { position: links[links.size - 1].end(), piece })
+    :chain(Chain { links, room }) => {
+      links.push_back(Link { position: links[links.size - 1].end(), piece })
+      room = max(room, links.size)
+    }
   }
 }
 
@@ -366,9 +376,9 @@ fn Rope.pop_front(edit self) {
 
   claim @is_sound() and @pieces() == (old self).pieces()[1..]
 
-  if edit self is :chain(links) {
-    links.pop_front()
-    if links.size == 1 { self = :single(links[0].piece) }
+  if edit self is :chain(chain) {
+    chain.links.pop_front()
+    if chain.links.size == 1 { self = :single(chain.links[0].piece) }
   } else {
     self = :empty
   }
@@ -379,9 +389,9 @@ fn Rope.pop_back(edit self) {
 
   claim @is_sound() and @pieces() == all_but_last((old self).pieces())
 
-  if edit self is :chain(links) {
-    links.pop_back()
-    if links.size == 1 { self = :single(links[0].piece) }
+  if edit self is :chain(chain) {
+    chain.links.pop_back()
+    if chain.links.size == 1 { self = :single(chain.links[0].piece) }
   } else {
     self = :empty
   }
@@ -395,7 +405,7 @@ fn pair(first: Piece, second: Piece) -> Rope {
     Link { position: first.size, piece: second },
   ]
 
-  :chain(Box.of(Deque.of(links)))
+  :chain(Box.of(Chain { links: Deque.of(links), room: 2 }))
 }
 
 // The claims above are written in terms of these definitions, which are never compiled.
@@ -404,15 +414,17 @@ internal spec fn Rope.pieces(self) -> [Piece] {
   match self {
     :empty => []
     :single(piece) => [piece]
-    :chain(links) => links.items().map(link => link.piece)
+    :chain(chain) => chain.links.items().map(link => link.piece)
   }
 }
 
-// Whether each link of a chain starts where the one before it ends.
+// Whether each link of a chain starts where the one before it ends, and the chain's memory is in
+// proportion to the pieces that it has now, however many it once had.
 internal spec fn Rope.is_sound(self) -> Bool {
-  :chain(links) = self else return true
+  :chain(Chain { links, room }) = self else return true
   items = links.items()
-  items.size >= 2 and every i in 1..items.size { items[i].position == items[i - 1].end() }
+  2 <= items.size <= room <= 4 * items.size
+    and every i in 1..items.size { items[i].position == items[i - 1].end() }
 }
 
 internal spec fn Rope.is_valid(self, buffers: Buffers) -> Bool {

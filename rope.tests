@@ -47,7 +47,7 @@ test "a rope that's cut anywhere and joined again has its old pieces" {
 test "bytes are still found after a chain's positions wrap around" {
   var buffers = Buffers.new()
   var rope = rope_of(edit buffers, ["ab", "cd"])
-  if edit rope is :chain(links) {
+  if edit rope is :chain(Chain { links, .. }) {
     for index in 0..2 { links[index].position += Int.max_value() - 2 }
   }
 

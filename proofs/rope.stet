@@ -5,7 +5,7 @@ part of rope
 proof fn positions_count_bytes(rope: Rope, index: Int) {
   require rope.is_sound(), size_of(rope.pieces()) <= max_size, index < rope.pieces().size
 
-  claim if rope is :chain(links) and index >= 0 {
+  claim if rope is :chain(Chain { links, .. }) and index >= 0 {
     links.items()[index].position -% links.items()[0].position == size_of(rope.pieces()[..index])
       and links.items()[index].end() -% links.items()[0].position
         == size_of(rope.pieces()[..index + 1])
