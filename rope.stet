@@ -378,7 +378,7 @@ fn Rope.pop_front(edit self) {
 
   if edit self is :chain(chain) {
     chain.links.pop_front()
-    if chain.links.size == 1 { self = :single(chain.links[0].piece) }
+    if chain.links.size == 1 { self = :single(chain.links[0].piece) } else { chain.shed_room() }
   } else {
     self = :empty
   }
@@ -391,9 +391,17 @@ fn Rope.pop_back(edit self) {
 
   if edit self is :chain(chain) {
     chain.links.pop_back()
-    if chain.links.size == 1 { self = :single(chain.links[0].piece) }
+    if chain.links.size == 1 { self = :single(chain.links[0].piece) } else { chain.shed_room() }
   } else {
     self = :empty
+  }
+}
+
+// Waits until most of the room is spare, so that moving the links costs a constant for each pop.
+fn Chain.shed_room(edit self) {
+  if @room > 4 * @links.size {
+    @links.shrink_to_fit()
+    @room = @links.size
   }
 }
 

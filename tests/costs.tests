@@ -1,5 +1,4 @@
-// Checks what the proofs can't see: the memory that the pool really uses, and the work that it
-// does.
+// Checks what the proofs can't see: the memory that the pool really uses and allocates.
 import slices { Handle, Pool }
 import tasks
 
@@ -14,11 +13,11 @@ fn message_of(edit pool: Pool, reads: Int) -> Handle {
   message
 }
 
-fn keep_an_id_from_each(messages: Int) -> Size {
+fn keep_an_id_from_each(messages: Int, start: Int) -> Size {
   var pool = Pool.new(), ids = List<Handle>()
   for _ in 0..messages {
     var id = message_of(edit pool, 2000)
-    pool.trim(edit id, 5, 25)
+    pool.trim(edit id, start, start + 20)
     ids.push(id)
     _ = pool.compact(20)
   }
@@ -27,6 +26,7 @@ fn keep_an_id_from_each(messages: Int) -> Size {
 }
 
 test "small survivors of strings of many pieces fit in a little memory" {
+  start = each(5, 10_005, 19_975)
   limits = tasks.Limits { memory: 4 << 20 }
-  expect tasks.isolated(limits: limits, () => keep_an_id_from_each(200)) == 200 * 20
+  expect tasks.isolated(limits: limits, () => keep_an_id_from_each(200, start)) == 200 * 20
 }
