@@ -1,4 +1,5 @@
 // Checks what the proofs can't see: the memory that the pool really uses and allocates.
+import sim
 import slices { Handle, Pool }
 import tasks
 
@@ -29,4 +30,17 @@ test "small survivors of strings of many pieces fit in a little memory" {
   start = each(5, 10_005, 19_975)
   limits = tasks.Limits { memory: 4 << 20 }
   expect tasks.isolated(limits: limits, () => keep_an_id_from_each(200, start)) == 200 * 20
+}
+
+test "taking records off the front with split_off doesn't go through the rest each time" {
+  var pool = Pool.new()
+  var message = message_of(edit pool, 1000)
+  allocated = sim.bytes_allocated(() => {
+    while message.size > 0 {
+      rest = pool.split_off(edit message, 10)
+      pool.release(replace(edit message, rest))
+    }
+  })
+
+  expect allocated < 100 * 1000
 }
