@@ -44,3 +44,20 @@ test "taking records off the front with split_off doesn't go through the rest ea
 
   expect allocated < 100 * 1000
 }
+
+type Split = split_to | split_off
+
+test "a split only pays for the side that has fewer pieces" (before: u8, after: u8, split: Split) {
+  var pool = Pool.new()
+  var message = message_of(edit pool, Int(before) + 1 + Int(after))
+  at = 10 * Int(before) + each(0, 5, 10)
+  allocated = sim.bytes_allocated(() => {
+    match split {
+      :split_to => _ = pool.split_to(edit message, at)
+      :split_off => _ = pool.split_off(edit message, at)
+    }
+  })
+
+  // A piece takes 40 bytes, and growing by doubling allocates up to four times that.
+  expect allocated <= 500 + 160 * Int(min(before, after))
+}
