@@ -191,6 +191,46 @@ internal fn Rope.drop_back(edit self, edit buffers: Buffers, size: Size) {
   }
 }
 
+// Returns the bytes from `at` on, and keeps the rest. Only the side that has fewer pieces is moved,
+// so taking a string apart from either end is linear.
+internal fn Rope.split_off(edit self, edit buffers: Buffers, at: Size) -> Rope {
+  spec had = (old self).pieces()
+  spec whole = (old buffers).string(had)
+
+  proved require @is_valid(buffers) and at <= size_of(had)
+
+  claim @is_valid(buffers) and result.is_valid(buffers)
+  claim buffers.exchanged(old buffers, had, @pieces() + result.pieces())
+  claim buffers.only_freed_since(old buffers)
+  claim size_of(@pieces()) == at and buffers.string(@pieces()) == whole[..at]
+  claim size_of(result.pieces()) == size_of(had) - at
+    and buffers.string(result.pieces()) == whole[at..]
+
+  proof string_size(buffers, had)
+  if @is_before_middle_piece(at) {
+    front = @slice(edit buffers, 0, at)
+    spec shared = buffers
+    proof survivors_are_unchanged(old buffers, buffers, had)
+    @drop_front(edit buffers, at)
+    proof survivors_are_unchanged(shared, buffers, front.pieces())
+    replace(edit self, take front)
+  } else {
+    back_size = @size() - at
+    back = @slice(edit buffers, at, back_size)
+    spec shared = buffers
+    proof survivors_are_unchanged(old buffers, buffers, had)
+    @drop_back(edit buffers, back_size)
+    proof survivors_are_unchanged(shared, buffers, back.pieces())
+    back
+  }
+}
+
+fn Rope.is_before_middle_piece(self, at: Size) -> Bool {
+  proved require @is_sound()
+
+  self is :chain(Chain { links, .. }) and at < links[links.size / 2].position -% links[0].position
+}
+
 internal fn Rope.release(take self, edit buffers: Buffers) {
   spec had = (old self).pieces()
 

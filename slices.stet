@@ -144,9 +144,15 @@ pub fn Pool.split_to(edit self, edit handle: Handle, at: Int) -> Handle fails Ou
 
   claim @keeps_all_but(old self, handle) and @copied_nothing(old self)
 
-  front = @slice(handle, 0, at)
-  @trim(edit handle, at, handle.size)
-  front
+  check_range(handle, 0, at)
+  slot = @slot_of(handle)
+  proof slots_are_backed(self, slot, no_slot)
+  edit rope = @slots.entries[slot].rope
+  back = rope.split_off(edit @buffers, at)
+  proof others_are_unchanged(old self, @buffers, slot, no_slot, rope.pieces() + back.pieces())
+  front = replace(edit rope, take back)
+  handle.size -= at
+  Handle { pool_id: @id, slot: @slots.add(:handle, take front), size: at }
 }
 
 // Cuts a string in two. Returns the bytes from `at` on, and leaves the rest in `handle`.
@@ -162,9 +168,15 @@ pub fn Pool.split_off(edit self, edit handle: Handle, at: Int) -> Handle fails O
 
   claim @keeps_all_but(old self, handle) and @copied_nothing(old self)
 
-  back = @slice(handle, at, handle.size)
-  @trim(edit handle, 0, at)
-  back
+  check_range(handle, at, handle.size)
+  slot = @slot_of(handle)
+  proof slots_are_backed(self, slot, no_slot)
+  edit rope = @slots.entries[slot].rope
+  back = rope.split_off(edit @buffers, at)
+  proof others_are_unchanged(old self, @buffers, slot, no_slot, rope.pieces() + back.pieces())
+  size = handle.size - at
+  handle.size = at
+  Handle { pool_id: @id, slot: @slots.add(:handle, take back), size }
 }
 
 // Adds `back` to the end of `handle`, and uses it up.
