@@ -56,6 +56,7 @@ Savings is Shown {
 // However small the allowance, this goes through every piece in the pool, so call it in batches.
 pub fn Pool.compact(edit self, allowance: Size) -> Savings {
   claim @keeps_all(old self)
+  claim @handles_gained(old self) == 0
   claim @bytes_held() == (old self).bytes_held() - result.bytes_freed
   claim result.bytes_copied <= allowance
 
@@ -86,6 +87,7 @@ pub fn Pool.compact(edit self, allowance: Size) -> Savings {
 
     // Each move keeps the promises by itself.
     invariant @keeps_all(old self) and every loan: Loan { @keeps_loan(old self, loan) }
+    invariant @handles_gained(old self) == 0
 
     // One survey serves for the whole plan, since a move leaves the other buffers' pieces alone.
     invariant every i in done..plan.size { @is_ready(plan[i], survey.group(plan[i].id)) }
@@ -148,6 +150,7 @@ fn Pool.move_survivors(
   proved require @is_ready(candidate, sightings)
 
   claim @keeps_all(old self) and every loan: Loan { @keeps_loan(old self, loan) }
+  claim @handles_gained(old self) == 0
   claim @buffers.content(moved).size == candidate.cost
   claim @bytes_held() == (old self).bytes_held() - candidate.gain
   claim @buffers.differs_only_in(moved, (old self).buffers)

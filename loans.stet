@@ -18,6 +18,7 @@ pub fn Pool.lend(edit self, handle: Handle) -> Loan {
   claim @has_lent(result) and result.bytes() == (old self).bytes_of(handle)
   claim (old self).slots.holder(result.handle.slot) == :nobody
   claim @keeps_all(old self) and @copied_nothing(old self)
+  claim @handles_gained(old self) == 1
 
   slot = @slot_of(handle)
   proof slots_are_backed(self, slot, no_slot)
@@ -35,6 +36,7 @@ pub fn Pool.give_back(edit self, take loan: Loan) {
   spec returned = (old loan).handle.slot
 
   claim not @has_lent(old loan) and @keeps_all(old self) and @copied_nothing(old self)
+  claim @handles_gained(old self) == -1
   claim every other: Loan {
     other.handle.slot == returned or @keeps_loan(old self, other)
   }

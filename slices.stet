@@ -56,6 +56,8 @@ OutOfRange is Shown {
 
 // The random id lets a pool tell its own handles from another's.
 pub fn Pool.new() -> Pool uses Random {
+  claim result.slots.in_use() == 0
+
   Pool { id: random_id(Int.max_value()), buffers: Buffers.new(), slots: Slots.new() }
 }
 
@@ -63,6 +65,7 @@ pub fn Pool.new() -> Pool uses Random {
 // so after a short read, adopt the whole buffer and `trim` the handle instead of truncating it.
 pub fn Pool.adopt(edit self, take buffer: List<u8>) -> Handle {
   claim @made(old self, result, old buffer) and @keeps_all(old self)
+  claim @handles_gained(old self) == 1
 
   size = buffer.size
   rope: Rope = if size == 0 { :empty } else { :single(@buffers.add(take buffer)) }
@@ -73,6 +76,7 @@ pub fn Pool.adopt(edit self, take buffer: List<u8>) -> Handle {
 // Copies bytes into a new backing buffer of just their size.
 pub fn Pool.copy_in(edit self, bytes: [u8]) -> Handle {
   claim @made(old self, result, bytes) and @keeps_all(old self)
+  claim @handles_gained(old self) == 1
 
   @adopt(copy bytes)
 }
@@ -80,6 +84,7 @@ pub fn Pool.copy_in(edit self, bytes: [u8]) -> Handle {
 // Gives up a handle, and frees each buffer that nothing else refers to.
 pub fn Pool.release(edit self, take handle: Handle) {
   claim not @has(old handle) and @keeps_all_but(old self, old handle) and @copied_nothing(old self)
+  claim @handles_gained(old self) == -1
 
   slot = @slot_of(handle)
   proof slots_are_backed(self, slot, no_slot)
@@ -91,6 +96,7 @@ pub fn Pool.release(edit self, take handle: Handle) {
 pub fn Pool.share(edit self, handle: Handle) -> Handle {
   claim @made(old self, result, (old self).bytes_of(handle))
   claim @keeps_all(old self) and @copied_nothing(old self)
+  claim @handles_gained(old self) == 1
 
   @share_part(handle, 0, handle.size)
 }
@@ -105,6 +111,7 @@ pub fn Pool.slice(edit self, handle: Handle, start: Int, end: Int) -> Handle fai
   }
 
   claim @keeps_all(old self) and @copied_nothing(old self)
+  claim @handles_gained(old self) == Int(succeeds)
 
   check_range(handle, start, end)
   @share_part(handle, start, end - start)
@@ -120,6 +127,7 @@ pub fn Pool.trim(edit self, edit handle: Handle, start: Int, end: Int) fails Out
   }
 
   claim @keeps_all_but(old self, handle) and @copied_nothing(old self)
+  claim @handles_gained(old self) == 0
 
   check_range(handle, start, end)
   slot = @slot_of(handle)
@@ -143,6 +151,7 @@ pub fn Pool.split_to(edit self, edit handle: Handle, at: Int) -> Handle fails Ou
   }
 
   claim @keeps_all_but(old self, handle) and @copied_nothing(old self)
+  claim @handles_gained(old self) == Int(succeeds)
 
   check_range(handle, 0, at)
   slot = @slot_of(handle)
@@ -167,6 +176,7 @@ pub fn Pool.split_off(edit self, edit handle: Handle, at: Int) -> Handle fails O
   }
 
   claim @keeps_all_but(old self, handle) and @copied_nothing(old self)
+  claim @handles_gained(old self) == Int(succeeds)
 
   check_range(handle, at, handle.size)
   slot = @slot_of(handle)
@@ -184,6 +194,7 @@ pub fn Pool.append(edit self, edit handle: Handle, take back: Handle) {
   spec joined = (old self).bytes_of(old handle) + (old self).bytes_of(old back)
   claim @changed(old self, old handle, handle, joined) and not @has(old back)
   claim @keeps_all_but_two(old self, handle, old back) and @copied_nothing(old self)
+  claim @handles_gained(old self) == -1
 
   (slot, back_slot) = (@slot_of(handle), @slot_of(back))
   if slot == back_slot { refuse_foreign_handle() }
@@ -200,6 +211,7 @@ pub fn Pool.append(edit self, edit handle: Handle, take back: Handle) {
 pub fn Pool.join(edit self, front: Handle, back: Handle) -> Handle {
   claim @made(old self, result, (old self).bytes_of(front) + (old self).bytes_of(back))
   claim @keeps_all(old self) and @copied_nothing(old self)
+  claim @handles_gained(old self) == 1
 
   _ = @slot_of(back)  // This comes first, since sharing `front` may fill a stray handle's slot.
   var joined = @share(front)
@@ -219,6 +231,7 @@ pub fn Pool.write(edit self, edit handle: Handle, at: Int, bytes: [u8]) fails Ou
   }
 
   claim @keeps_all_but(old self, handle)
+  claim @handles_gained(old self) == 0
 
   check_range(handle, at, at.saturating_add(bytes.size))  // No string reaches the largest Int.
   slot = @slot_of(handle)
@@ -358,7 +371,11 @@ pub fn Pool.bytes_held(self) -> Size {
 }
 
 // How many handles and loans are out. If this only grows, the program is dropping handles.
-pub fn Pool.handle_count(self) -> Size { @slots.used_count() }
+pub fn Pool.handle_count(self) -> Size {
+  claim result == @slots.in_use()
+
+  @slots.used_count()
+}
 
 fn check_range(handle: Handle, start: Int, end: Int) fails OutOfRange {
   if not 0 <= start <= end <= handle.size { fail OutOfRange { start, end, size: handle.size } }
@@ -370,6 +387,7 @@ fn Pool.share_part(edit self, handle: Handle, start: Size, size: Size) -> Handle
   claim (old self).has(handle) and every loan: Loan { @keeps_loan(old self, loan) }
   claim @made(old self, result, part_of((old self).bytes_of(handle), start, start + size))
   claim @keeps_all(old self) and @copied_nothing(old self)
+  claim @handles_gained(old self) == 1
 
   slot = @slot_of(handle)
   proof slots_are_backed(self, slot, no_slot)

@@ -17,7 +17,8 @@ internal fn Slots.new() -> Slots {
 internal fn Slots.used_count(self) -> Size {
   proved require @is_sound()
 
-  proof pigeonhole_in_range(@vacant, slot => slot, 0, @entries.size)
+  claim result == @in_use()
+
   @entries.size - @vacant.size
 }
 
@@ -42,6 +43,7 @@ internal fn Slots.add(edit self, holder: Holder, take rope: Rope) -> Size {
     and @holder(result) == holder
     and @pieces(result) == pieces
   claim @is_sound() and @differs_only_in(result, old self)
+  claim @in_use() == (old self).in_use() + 1
   claim every id: BufferId {
     @references_to(id) == (old self).references_to(id) + pieces_in(pieces, id)
       and @loans_of(id)
@@ -65,6 +67,7 @@ internal fn Slots.remove(edit self, slot: Size) -> Rope {
 
   claim result.is_sound() and result.pieces() == pieces and @holder(slot) == :nobody
   claim @is_sound() and @differs_only_in(slot, old self)
+  claim @in_use() == (old self).in_use() - 1
   claim every id: BufferId {
     @references_to(id) == (old self).references_to(id) - pieces_in(pieces, id)
       and @loans_of(id)
@@ -88,7 +91,9 @@ internal spec fn Slots.pieces(self, slot: Int) -> [Piece] {
   if 0 <= slot < @entries.size { @entries[slot].rope.pieces() } else { [] }
 }
 
-// Only a slot that's in use has pieces, and it's never given out again.
+internal spec fn Slots.in_use(self) -> Int { @entries.count(entry => entry.holder != :nobody) }
+
+// Only a slot that's in use has pieces, and it's never given out again. Every other can be reused.
 internal spec fn Slots.is_sound(self) -> Bool {
   (every entry in @entries {
     entry.rope.is_sound()
@@ -97,6 +102,7 @@ internal spec fn Slots.is_sound(self) -> Bool {
   })
     and (every slot in @vacant { slot < @entries.size and @entries[slot].holder == :nobody })
     and @vacant.all_distinct(slot => slot)
+    and @in_use() + @vacant.size == @entries.size
 }
 
 internal spec fn Slots.lie_within(self, buffers: Buffers) -> Bool {
