@@ -61,3 +61,30 @@ test "a split only pays for the side that has fewer pieces" (before: u8, after: 
   // A piece takes 40 bytes, and growing by doubling allocates up to four times that.
   expect allocated <= 500 + 160 * Int(min(before, after))
 }
+
+test "building a string from either end doesn't go through all of it each time" {
+  is_from_the_back = each(false, true)
+  var pool = Pool.new()
+  record = pool.copy_in("0123456789")
+  var message = pool.copy_in("")
+  allocated = sim.bytes_allocated(() => {
+    for _ in 0..1000 {
+      var next = pool.share(record)
+      if is_from_the_back { swap(edit message, edit next) }
+      pool.append(edit message, next)
+    }
+  })
+
+  expect message.size == 10_000 and allocated < 160 * 1000
+}
+
+// A list that grew to this size by doubling would take more memory than the buffer did.
+test "compaction allocates little more than the bytes that it keeps" {
+  var pool = Pool.new()
+  whole = pool.adopt(List.filled(100_000, u8(1)))
+  _ = pool.slice(whole, 0, 80_000)
+  _ = pool.slice(whole, 90_000, 100_000)
+  pool.release(whole)
+  allocated = sim.bytes_allocated(() => { _ = pool.compact(100_000) })
+  expect pool.bytes_held() == 90_000 and allocated < 92_000
+}
