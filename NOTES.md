@@ -3,9 +3,25 @@
 ## Open questions
 - **Should a list's spare capacity count as memory held?** Stet doesn't reveal a list's capacity,
   and trimming it always copies. So `adopt` doesn't copy, and counts a buffer as its size. To keep a
-  short read honest, adopt the whole buffer and `trim` the handle, or use `copy_in`.
+  short read honest, adopt the whole buffer and `trim` the handle, or use `copy_in`. Otherwise the
+  loss is silent: 4,000 lists of 64 KiB, truncated to 20 bytes, took 268 MiB and counted as 80,000
+  bytes. The alternative is for `adopt` always to copy.
 - **Does "memory held" include bookkeeping?** Here it means the bytes of the backing buffers. The
   tables of handles and buffers aren't counted. They're reused, and compaction doesn't grow them.
+  But they never shrink: a pool that once had a million buffers still took 136 MiB when empty, and
+  25 ms to compact. The alternative is for `compact` to drop their vacant ends.
+- **Should a write copy less than a whole piece?** Copying it whole keeps a string in few pieces,
+  and makes the next write free. But writing a byte and then splitting off 1 KiB, all through a
+  1 MiB read, holds 512 MiB until the next compaction. The alternative is to copy just the written
+  bytes, which adds up to two pieces for each write.
+- **May lending copy inside a request?** A loan holds a `Frozen`, so that it can be read while the
+  pool changes. In a request, a pool task or an isolated task, Stet copies a value into and out of a
+  `Frozen`, unless `main` holds the pool. So each turn from writing to lending, or back, copies the
+  buffer: 8 ms for a round on 16 MiB. It still stays put while it's lent. The alternative is to
+  read a loan through its pool, which then can't change during the read.
+- **Should pools be told apart even if their `Random`s have the same seed?** A package has no other
+  source of identity, so such pools share an id (see below). The alternative is for `Pool.new` to
+  take an id from its caller.
 
 ## Rules that must always hold
 1. Compaction never changes the bytes that I see through any handle.
@@ -19,9 +35,10 @@
 7. No position that I pass, however wild, makes a call panic.
 
 ## Other rules
-- A call that fails with `OutOfRange` changes nothing.
+- A call that fails with `OutOfRange` changes nothing. If a write's end is beyond the largest Int,
+  it's reported as that Int.
 - A handle or a loan of another pool panics before anything changes, unless its range is refused
-  first. Two pools can draw the same id, as from a seeded `Random`. Then a stray handle is still
+  first. Two pools draw the same id from `Random`s with the same seed. Then a stray handle is still
   refused, unless one of the pool's own has the same slot and size, and it's taken for that one.
 - Joining panics, before any string changes, if the result would have more than 2^56 bytes.
 - Joining makes the two pieces at the seam into one if they're next to each other in one buffer.

@@ -49,10 +49,16 @@ buffers. `handle.size` is its length. Everything else is a method of the pool.
   `handle_count()` shows such a leak.
 - **Don't truncate a list before you adopt it.** The pool can't see spare capacity. Adopt the whole
   buffer, and `trim` the handle.
+- **Cut first, and then write.** A write copies the whole of a shared piece, so write to the record
+  that you cut off, and not to the rest of the read.
+- **In a server, keep the pool in a shared value that `main` holds.** In a pool that a request or an
+  isolated task makes for itself, a buffer is copied whole by its first loan, and again by a write
+  after that. NOTES.md says why.
 - A range outside a string fails with `OutOfRange`.
 
 ## Speed
 Cutting and joining take time for each piece that they share, move or drop, and none for each byte.
+A split or an `append` moves only the side that has fewer pieces.
 `usage`, `bytes_visible` and `compact` go through every piece in the pool, so call them now and
 then, and not after each read. bench/main.stet gave these times on one core:
 
@@ -81,7 +87,10 @@ claims are at the top of each call, and terms.stet defines their words.
 - **Cutting and joining** give the bytes that plain strings would, alter no other handle, and make
   or change no buffer. Adopting, releasing and lending alter no other handle either.
 - **Reading, searching and comparing** give the answers that plain strings would.
-- **A range** fails just when it's outside its string, and then nothing changes.
+- **A range** fails just when it's outside its string, and then nothing changes. The failure has
+  the range that you asked for.
+- **`handle_count`** is the number of handles and loans that are out, and no call leaves a hidden
+  one behind.
 - **A buffer's count of references** is the number of pieces in it, and a buffer that nothing sees
   has been freed. `usage` and `bytes_visible` count each visible byte once, and `bytes_held` is the
   total size of the buffers.
@@ -93,14 +102,18 @@ be whatever has a slot in the pool's table, and rely on the compiler to stop two
 
 **Only tested,** mostly against a plain model over generated steps (tests/model.tests):
 - That adopting, cutting, joining, comparing and lending make no copy behind the scenes. So it's
-  only tested that a loan reads the buffer's own memory, and not a copy of it.
+  only tested that a loan reads the buffer's own memory, and not a copy of it. Lending in an
+  isolated task is the exception above (tests/tasks.tests).
 - That a write copies no more than NOTES.md says, and that a join merges pieces which are adjacent.
-- `handle_count`, and that no call leaves a hidden handle behind.
+- What splitting, appending and compacting allocate, and that a string which gets shorter gives back
+  the room for its pieces (tests/costs.tests). The pool's own count of that room is proved to stay
+  within four times the pieces.
 - That a pool never refuses a handle of its own, and the wording of messages.
 - That freed memory is really reused, over 2 GiB of reads (test/hoard.stet).
 
 **Checked at run time,** with a panic:
 - A handle or a loan is used only with its own pool (tests/other_pool.tests tries every call).
+  The check can miss if you give two pools a `Random` with the same seed (NOTES.md).
 - An allowance is a `Size`, from 0 to 2^56. Use `Size.of` on one that comes from outside.
 - Neither a string nor a pool has more than 2^56 bytes or pieces, and no counter overflows.
 
