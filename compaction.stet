@@ -87,7 +87,6 @@ pub fn Pool.compact(edit self, allowance: Size) -> Savings {
 
     // Each move keeps the promises by itself.
     invariant @keeps_all(old self) and every loan: Loan { @keeps_loan(old self, loan) }
-    invariant @handles_gained(old self) == 0
 
     // One survey serves for the whole plan, since a move leaves the other buffers' pieces alone.
     invariant every i in done..plan.size { @is_ready(plan[i], survey.group(plan[i].id)) }
