@@ -1,6 +1,11 @@
 # Notes
 
 ## Open questions
+- **Should a pool be able to take back what a stopped request held?** If a panic or a limit stops a
+  task that owns a handle or a loan of a shared pool, it stays out until the pool goes, and a loan
+  keeps its whole buffers. Stet's cleanups run after a stop, but can't be given a handle or a loan.
+  The alternative is to release by a plain id too, which a cleanup could do, but then the compiler
+  couldn't rule out a use after release.
 - **Should a list's spare capacity count as memory held?** Stet doesn't reveal a list's capacity,
   and trimming it always copies. So `adopt` doesn't copy, and counts a buffer as its size. To keep a
   short read honest, adopt the whole buffer and `trim` the handle, or use `copy_in`. Otherwise the

@@ -53,7 +53,11 @@ buffers. `handle.size` is its length. Everything else is a method of the pool.
   that you cut off, and not to the rest of the read.
 - **In a server, keep the pool in a shared value that `main` holds.** In a pool that a request or an
   isolated task makes for itself, a buffer is copied whole by its first loan, and again by a write
-  after that. NOTES.md says why.
+  after that. NOTES.md says why. With a shared pool, Stet instead copies a request's list once, on
+  its way to `adopt`.
+- **Let a task that may be stopped only borrow a handle or a loan.** If a panic or a limit stops the
+  task that owns one, a shared pool never gets it back, and a lent buffer is never compacted. So
+  lend before `tasks.isolated`, and give back after it.
 - A range outside a string fails with `OutOfRange`.
 
 ## Speed
@@ -118,4 +122,5 @@ be whatever has a slot in the pool's table, and rely on the compiler to stop two
 - Neither a string nor a pool has more than 2^56 bytes or pieces, and no counter overflows.
 
 **Refused by the compiler** (test/misuse.sh): copying a handle, using one after its release,
-dropping a loan without giving it back, and reading its chunks after it's back.
+dropping a loan without giving it back, and reading its chunks after it's back. That doesn't cover a
+loan whose task is stopped (tests/tasks.tests).

@@ -63,3 +63,46 @@ test "in an isolated task, only the first loan and the first write after it copy
   expect copies_made() == (0, 0)
   expect tasks.isolated(() => copies_made()) == (1, 1)
 }
+
+// Holds a pool that outlives the requests which use it.
+type Cache { pool: Pool }
+
+shared port Words = Cache { lend_word, give_back, bytes_after_compaction }
+
+// Lends five bytes out of twelve, which the cache keeps too.
+fn Cache.lend_word(edit self) -> Loan {
+  var word = @pool.copy_in("a gray heron")
+  @pool.trim(edit word, 7, 12) catch _ { panic("the range fits") }
+  @pool.lend(word)
+}
+
+fn Cache.give_back(edit self, take loan: Loan) { @pool.give_back(loan) }
+
+fn Cache.bytes_after_compaction(edit self) -> Size {
+  _ = @pool.compact(100)
+  @pool.bytes_held()
+}
+
+fn send_with_a_bug(loan: Loan) {
+  if send(loan) == "heron" { panic("a bug in the request") }
+}
+
+// `must finish` doesn't cover a panic. See the open question in NOTES.md.
+test "a loan that dies with its task keeps its buffer" with Words = Cache { pool: Pool.new() } {
+  sim.allow_panics(1)
+  expect tasks.isolated(() => {
+    loan = Words.lend_word()
+    send_with_a_bug(loan)
+    Words.give_back(loan)
+  }) fails tasks.StopReport { .. }
+
+  expect Words.bytes_after_compaction() == 12
+}
+
+test "a loan outlives a task that only borrowed it" with Words = Cache { pool: Pool.new() } {
+  sim.allow_panics(1)
+  loan = Words.lend_word()
+  expect tasks.isolated(() => send_with_a_bug(loan)) fails tasks.StopReport { .. }
+  Words.give_back(loan)
+  expect Words.bytes_after_compaction() == 5
+}
