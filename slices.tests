@@ -341,3 +341,18 @@ test "a lent buffer stays put until its last loan is back" {
   pool.give_back(first)
   expect pool.compact(1000).bytes_freed == 97 and pool.text(kept[0]) == "AB"
 }
+
+test "a string that's joined to itself again and again still sees only its first bytes" {
+  var pool = Pool.new()
+  var word = pool.copy_in("a gray heron")
+  pool.trim(edit word, 7, 12)
+  for _ in 0..16 {
+    doubled = pool.join(word, word)
+    pool.release(replace(edit word, doubled))
+  }
+
+  expect pool.compact(5) == Savings { buffers_compacted: 1, bytes_copied: 5, bytes_freed: 7 }
+  expect pool.text(word) == "heron".repeat(1 << 16)
+  pool.release(word)
+  expect pool.bytes_held() == 0
+}

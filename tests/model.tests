@@ -266,11 +266,13 @@ fn World.check(self, loans: [Loan]) {
   expect @pool.bytes_visible() == usage.sum(buffer => buffer.visible)
 }
 
-fn run(steps: [Step]) {
+// Takes no more steps once the strings and loans add up to more than `max_bytes`.
+fn run(steps: [Step], max_bytes: Int = Int.max_value()) {
   var world = World { pool: Pool.new() }, loans = List<Loan>()
   for step in steps {
     world.step(edit loans, step) catch _ { panic("every range is within its string") }
     world.check(loans)
+    if world.cells().size > max_bytes { break }
   }
 
   for loan in take loans { world.pool.give_back(take loan) }
@@ -280,7 +282,8 @@ fn run(steps: [Step]) {
   expect world.pool.bytes_held() == 0 and world.pool.usage().is_empty()
 }
 
-test "a pool behaves like plain lists" (steps: List<Step>) { run(steps) }
+// Each join can double a string, and the model goes through every byte after every step.
+test "a pool behaves like plain lists" (steps: List<Step>) { run(steps, max_bytes: 20_000) }
 
 // Generated lists are short and favor small numbers, so these runs are longer and evenly drawn.
 test "a pool behaves like plain lists over a long run" {
