@@ -132,6 +132,7 @@ internal fn Buffers.add(edit self, take bytes: List<u8>) -> Piece {
 
   claim (old self).reference_count(result.buffer) == 0 and @reference_count(result.buffer) == 1
   claim @content(result.buffer) == old bytes and result.start == 0 and result.size == old bytes.size
+  claim @bytes_held == old @bytes_held + result.size
   claim @differs_only_in(result.buffer, old self) and @has_the_loans_of(old self)
 
   size = bytes.size

@@ -255,6 +255,7 @@ internal fn Rope.write(edit self, edit buffers: Buffers, at: Size, bytes: [u8]) 
   claim @is_valid(buffers) and buffers.exchanged(old buffers, had, @pieces())
   claim size_of(@pieces()) == size_of(had)
   claim buffers.string(@pieces()) == overwritten(whole, at, bytes)
+  claim if bytes.is_empty() { buffers.only_freed_since(old buffers) }
   claim terminates
 
   var rest = bytes

@@ -43,6 +43,9 @@ pub unique type Pool {
     every loan: Loan { @keeps_loan(old self, loan) }
   }
 
+  // Only a call that's given bytes may raise the memory held, and each of those says by how much.
+  claim every pub method except [adopt, copy_in, write] { @bytes_gained(old self) <= 0 }
+
 pub type Order = less | equal | greater
 
 // The bytes from `start` up to `end` were asked of a string that has `size` bytes.
@@ -65,7 +68,7 @@ pub fn Pool.new() -> Pool uses Random {
 // so after a short read, adopt the whole buffer and `trim` the handle instead of truncating it.
 pub fn Pool.adopt(edit self, take buffer: List<u8>) -> Handle {
   claim @made(old self, result, old buffer) and @keeps_all(old self)
-  claim @handles_gained(old self) == 1
+  claim @handles_gained(old self) == 1 and @bytes_gained(old self) == result.size
 
   size = buffer.size
   rope: Rope = if size == 0 { :empty } else { :single(@buffers.add(take buffer)) }
@@ -76,7 +79,7 @@ pub fn Pool.adopt(edit self, take buffer: List<u8>) -> Handle {
 // Copies bytes into a new backing buffer of just their size.
 pub fn Pool.copy_in(edit self, bytes: [u8]) -> Handle {
   claim @made(old self, result, bytes) and @keeps_all(old self)
-  claim @handles_gained(old self) == 1
+  claim @handles_gained(old self) == 1 and @bytes_gained(old self) == result.size
 
   @adopt(copy bytes)
 }
@@ -232,6 +235,10 @@ pub fn Pool.write(edit self, edit handle: Handle, at: Int, bytes: [u8]) fails Ou
 
   claim @keeps_all_but(old self, handle)
   claim @handles_gained(old self) == 0
+
+  // The cost in memory follows the size of the write, and not of the string or its pieces.
+  claim @bytes_gained(old self) <= bytes.size + 8190
+  claim if bytes.is_empty() { @copied_nothing(old self) }
 
   check_range(handle, at, at.saturating_add(bytes.size))  // No string reaches the largest Int.
   slot = @slot_of(handle)

@@ -69,6 +69,11 @@ spec fn Pool.keeps_all_but_two(self, before: Pool, a: Handle, b: Handle) -> Bool
 // How many more handles and loans there are, counting any that the caller wasn't given.
 spec fn Pool.handles_gained(self, before: Pool) -> Int { @slots.in_use() - before.slots.in_use() }
 
+// How far the memory held has risen.
+spec fn Pool.bytes_gained(self, before: Pool) -> Int {
+  @buffers.bytes_held - before.buffers.bytes_held
+}
+
 // The bytes that were lent. `Loan.chunks` returns them.
 pub spec fn Loan.bytes(self) -> [u8] { @parts.flat_map(lent => lent.bytes()) }
 
