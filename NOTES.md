@@ -15,10 +15,6 @@
   tables of handles and buffers aren't counted. They're reused, and compaction doesn't grow them.
   But they never shrink: a pool that once had a million buffers still took 136 MiB when empty, and
   25 ms to compact. The alternative is for `compact` to drop their vacant ends.
-- **Should a write copy less than a whole piece?** Copying it whole keeps a string in few pieces,
-  and makes the next write free. But writing a byte and then splitting off 1 KiB, all through a
-  1 MiB read, holds 512 MiB until the next compaction. The alternative is to copy just the written
-  bytes, which adds up to two pieces for each write.
 - **May lending copy inside a request?** A loan holds a `Frozen`, so that it can be read while the
   pool changes. In a request, a pool task or an isolated task, Stet copies a value into and out of a
   `Frozen`, unless `main` holds the pool. So each turn from writing to lending, or back, copies the
@@ -32,12 +28,14 @@
 1. Compaction never changes the bytes that I see through any handle.
 2. Compaction never increases the memory held, never copies more than I allowed, and reports what
    it really saved.
-3. Writing through one handle never alters another.
+3. A write changes just the bytes that I asked for, and never what another handle or a loan sees.
 4. A buffer that's lent to me stays put, and unchanged, until I return it.
 5. Cutting, joining and comparing give the answers that plain byte strings would, without copying
    any bytes.
 6. A byte that several handles see is counted once, and a buffer that nobody sees is freed.
 7. No position that I pass, however wild, makes a call panic.
+8. One write raises the memory held by no more than the bytes written plus 8,190, however large the
+   string is and however it was cut and joined.
 
 ## Other rules
 - A call that fails with `OutOfRange` changes nothing. If a write's end is beyond the largest Int,
@@ -47,9 +45,12 @@
   refused, unless one of the pool's own has the same slot and size, and it's taken for that one.
 - Joining panics, before any string changes, if the result would have more than 2^56 bytes.
 - Joining makes the two pieces at the seam into one if they're next to each other in one buffer.
-- A write overwrites, and never grows a string. It copies each piece that it touches whose buffer
-  has any other reference, even one that sees none of the written bytes, so it can raise the memory
-  held.
+- A write overwrites, and never grows a string. It goes through the pieces from front to back, and
+  copies from one if its buffer has any other reference at that moment. That includes one that sees
+  none of the written bytes, and another piece of the same string, such as an earlier write leaves.
+- What it copies from a piece is the blocks that it writes to, together, into one new buffer of just
+  their size. Blocks have 4,096 bytes, counted from the piece's own start, and the last may be
+  shorter. What lies before and after them stays where it was. An empty write copies nothing.
 - Compaction moves all of a buffer's survivors or none, into one buffer of just their size. It ranks
   buffers by bytes freed per byte copied, and a tie goes to the one that frees more. One that
   doesn't fit in what's left of the allowance is passed over. Any saving counts, however small. Of

@@ -39,7 +39,7 @@ buffers. `handle.size` is its length. Everything else is a method of the pool.
 | `compare(a, b)`, `equals(a, b)`, `equals_bytes(h, bytes)` | Compares byte by byte. |
 | `get(h, at)`, `find(h, byte)`, `chunks(h)` | Reads in place. |
 | `to_list(h)` | Copies a string out. |
-| `write(edit h, at, bytes)` | Overwrites bytes, first copying any shared piece that it touches. |
+| `write(edit h, at, bytes)` | Overwrites bytes. Where a piece's buffer is shared, it first copies the blocks of 4,096 bytes that it touches. |
 | `lend(h)`, `give_back(loan)` | In between, `loan.chunks()` reads the buffers directly, while the pool is free to change. |
 | `release(h)` | Gives up a handle. A buffer is freed with its last reference. |
 | `bytes_held()`, `bytes_visible()`, `usage()` | Measures the pool, or each buffer. Overlaps count once. |
@@ -49,8 +49,9 @@ buffers. `handle.size` is its length. Everything else is a method of the pool.
   `handle_count()` shows such a leak.
 - **Don't truncate a list before you adopt it.** The pool can't see spare capacity. Adopt the whole
   buffer, and `trim` the handle.
-- **Cut first, and then write.** A write copies the whole of a shared piece, so write to the record
-  that you cut off, and not to the rest of the read.
+- **You can write before or after you cut.** Either way, one write raises the memory held by at most
+  its own size plus 8,190. The bytes that it replaced stay in their old buffer, and `compact` can
+  free them once nothing sees them.
 - **In a server, keep the pool in a shared value that `main` holds.** In a pool that a request or an
   isolated task makes for itself, a buffer is copied whole by its first loan, and again by a write
   after that. NOTES.md says why. With a shared pool, Stet instead copies a request's list once, on

@@ -120,6 +120,12 @@ internal fn Buffers.references(self, id: BufferId) -> Size {
   @entries[Int(id)].references
 }
 
+internal fn Buffers.is_shared(self, id: BufferId) -> Bool {
+  proved require @has_entry(id)
+
+  @references(id) > 1
+}
+
 internal fn Buffers.is_lent(self, id: BufferId) -> Bool {
   proved require @has_entry(id)
 
@@ -195,7 +201,7 @@ internal fn Buffers.write(edit self, piece: Piece, offset: Size, bytes: [u8]) ->
   claim @exchanged(old self, [piece], [result])
 
   var target = piece
-  if @references(piece.buffer) > 1 {
+  if @is_shared(piece.buffer) {
     private = copy @view(piece)
     target = @add(take private)
     @release(piece.buffer)

@@ -3,6 +3,9 @@ part proofs/rope
 
 import ./buffers { BufferId, Buffers, Piece, max_size, overwritten, pieces_in }
 
+// A write copies a shared piece in blocks of this size, counted from the piece's own start.
+const block_size = 4096
+
 // Most strings are one piece, and those need no allocation. A chain has at least two.
 internal type Rope = empty | single(Piece) | chain(Box<Chain>)
 
@@ -270,9 +273,14 @@ internal fn Rope.write(edit self, edit buffers: Buffers, at: Size, bytes: [u8]) 
     invariant if not rest.is_empty() { is_place(@pieces(), at + done, index, offset) }
     decreases rest.size
 
-    spec (pieces, before) = (@pieces(), buffers)
-    piece = @piece(index)
+    var piece = @piece(index)
     size = min(piece.size - offset, rest.size)
+    if buffers.is_shared(piece.buffer) {
+      (index, offset) = @isolate_blocks(edit buffers, index, offset, size)
+      piece = @piece(index)
+    }
+
+    spec (pieces, before) = (@pieces(), buffers)
     written = buffers.write(piece, offset, rest[..size])
     @repoint(index, written)
     proof one_piece_written(before, buffers, pieces, index, written, offset, rest[..size])
@@ -281,6 +289,35 @@ internal fn Rope.write(edit self, edit buffers: Buffers, at: Size, bytes: [u8]) 
     index += 1
     offset = 0
   }
+}
+
+// Makes a separate piece of the blocks that hold `size` bytes of a piece, from `offset` on, so that
+// they can be copied without the rest. Returns the new index and offset of those bytes.
+fn Rope.isolate_blocks(
+  edit self,
+  edit buffers: Buffers,
+  index: Size,
+  offset: Size,
+  size: Size,
+) -> (Size, Size) {
+  proved require @is_valid(buffers) and index < @pieces().size
+  proved require size > 0 and offset + size <= @pieces()[index].size
+
+  start = offset - offset % block_size
+  end = (offset + size).round_up(block_size)
+  if end < @piece(index).size { @cut_piece(edit buffers, index, end) }
+  if start == 0 { return (index, offset) }
+  @cut_piece(edit buffers, index, start)
+  (index + 1, offset - start)
+}
+
+// Makes two pieces of one, which both stay in its buffer.
+fn Rope.cut_piece(edit self, edit buffers: Buffers, index: Size, at: Size) {
+  proved require @is_valid(buffers) and index < @pieces().size and 0 < at < @pieces()[index].size
+
+  piece = @piece(index)
+  buffers.retain(piece.buffer)
+  @replace_with_two(index, piece.part(0, at), piece.part(at, piece.size - at))
 }
 
 // Records that a piece's bytes are now somewhere else. The caller moves its reference.
@@ -379,6 +416,23 @@ fn Rope.resize_last(edit self, piece: Piece) {
     links[links.size - 1].piece = piece
   } else {
     self = :single(piece)
+  }
+}
+
+// Moves the links on the side that has fewer, but needn't renumber them.
+fn Rope.replace_with_two(edit self, index: Size, first: Piece, second: Piece) {
+  spec had = (old self).pieces()
+
+  proved require @is_sound() and index < had.size and first.size + second.size == had[index].size
+
+  claim @is_sound() and @pieces() == had[..index] + [first, second] + had[index + 1..]
+
+  if edit self is :chain(Chain { links, room }) {
+    links[index].piece = first
+    links.insert(index + 1, Link { position: links[index].end(), piece: second })
+    room = max(room, links.size)
+  } else {
+    self = pair(first, second)
   }
 }
 

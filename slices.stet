@@ -223,8 +223,8 @@ pub fn Pool.join(edit self, front: Handle, back: Handle) -> Handle {
   joined
 }
 
-// Overwrites a string's bytes from `at` on. No other handle sees the change, since each piece that
-// it touches is first copied if its buffer is shared.
+// Overwrites a string's bytes from `at` on. No other handle sees the change: where a piece's buffer
+// is shared, the blocks of 4,096 bytes that the write touches are first copied out of that piece.
 pub fn Pool.write(edit self, edit handle: Handle, at: Int, bytes: [u8]) fails OutOfRange {
   claim fails == not 0 <= at <= old handle.size - bytes.size
   claim if fails OutOfRange(range) { range.reports(at, at + bytes.size, old handle.size) }

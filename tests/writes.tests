@@ -1,6 +1,6 @@
 // Checks how much a write copies, in strings that are longer than a block.
 import sim
-import slices { Handle, Pool }
+import slices { Handle, OutOfRange, Pool, Savings }
 
 const mebibyte = 1 << 20
 
@@ -40,6 +40,77 @@ test "patching a shared body for each receiver copies one block for each" {
 
 // No two bytes are the same if they're close together, or a few whole blocks apart.
 fn pattern(size: Size) -> List<u8> { List.filled_by(size, at => u8(at % 251)) }
+
+test "the blocks that a write touches are copied together, and only once" {
+  var pool = Pool.new()
+  body = pool.adopt(pattern(20_000))
+  var share = pool.share(body)
+  pool.write(edit share, 8191, "xy")
+  expect chunk_sizes(pool, share) == [4096, 8192, 7712] and pool.bytes_held() == 28_192
+
+  pool.write(edit share, 5000, "z")
+  expect chunk_sizes(pool, share) == [4096, 8192, 7712] and pool.bytes_held() == 28_192
+}
+
+test "blocks are counted from a piece's own start, and the last may be shorter" {
+  var pool = Pool.new()
+  body = pool.adopt(pattern(20_000))
+  var part = pool.slice(body, 100, 10_100)
+  pool.write(edit part, 9999, "x")
+  expect chunk_sizes(pool, part) == [8192, 1808] and pool.bytes_held() == 21_808
+}
+
+test "a write across a seam copies from each piece separately" {
+  var pool = Pool.new()
+  front = pool.adopt(pattern(10_000))
+  back = pool.adopt(pattern(10_000))
+  var joined = pool.join(front, back)
+  pool.write(edit joined, 9999, "xy")
+  expect chunk_sizes(pool, joined) == [8192, 1808, 4096, 5904] and pool.bytes_held() == 25_904
+}
+
+test "a block that was replaced under a loan can be compacted away once the loan is back" {
+  var pool = Pool.new()
+  var body = pool.adopt(pattern(20_000))
+  loan = pool.lend(body)
+  pool.write(edit body, 10_000, "x") catch _ { panic("the write fits") }
+  expect loan.chunks().size == 1 and loan.chunks()[0] == pattern(20_000)
+  expect pool.bytes_held() == 24_096 and pool.compact(20_000) == Savings {}
+
+  pool.give_back(loan)
+  expect pool.compact(20_000)
+    == Savings { buffers_compacted: 1, bytes_copied: 15_904, bytes_freed: 4096 }
+}
+
+test "overwriting a share one byte at a time copies each block once" {
+  var pool = Pool.new()
+  body = pool.adopt(List.filled(mebibyte, u8('.')))
+  var share = pool.share(body)
+  for at in 0..mebibyte { pool.write(edit share, at, "x") }
+  expect pool.chunks(share).count() == 256 and pool.bytes_held() == 2_097_152
+  expect pool.find(share, '.') is none and pool.find(body, 'x') is none
+}
+
+test "a write that's in place, empty or refused doesn't cut or copy a long piece" {
+  var pool = Pool.new()
+  var body = pool.adopt(pattern(20_000))
+  expect sim.bytes_allocated(() => pool.write(edit body, 10_000, "x")) == 0
+
+  _ = pool.share(body)
+  expect sim.bytes_allocated(() => pool.write(edit body, 10_000, "")) == 0
+  expect pool.write(edit body, 19_999, "xy") fails OutOfRange { .. }
+  expect chunk_sizes(pool, body) == [20_000] and pool.bytes_held() == 20_000
+}
+
+test "the pieces on either side of a write still share their buffer with each other" {
+  var pool = Pool.new()
+  var body = pool.adopt(pattern(20_000))
+  twin = pool.share(body)
+  pool.write(edit body, 10_000, "x")
+  pool.release(twin)
+  pool.write(edit body, 0, "x")
+  expect chunk_sizes(pool, body) == [4096, 4096, 4096, 7712] and pool.bytes_held() == 28_192
+}
 
 // A number of bytes that's often at the edge of a block, or just beside it.
 data Span { half_blocks: u8, nudge: u8 }
