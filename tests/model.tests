@@ -3,7 +3,7 @@ import random
 import slices { BufferUsage, Handle, Loan, Order, Pool, Savings }
 
 // A Pick chooses a string, a loan or a position, modulo how many there are.
-type Pick = u8
+type Pick = u16
 
 type Step =
   | adopt(Pick)
@@ -27,6 +27,8 @@ data Cell { value: u8, buffer: Int, offset: Int, starts_piece: Bool }
 
 type World {
   pool: Pool,
+  // Multiplies the size of the largest read, and the largest allowance.
+  scale: Int,
   handles: List<Handle> = [],
   strings: List<List<Cell>> = [],
   lent_strings: List<List<Cell>> = [],
@@ -80,7 +82,7 @@ fn World.adopt(edit self, size: Int) {
 fn World.step(edit self, edit loans: List<Loan>, step: Step) {
   if @handles.is_empty() { @adopt(16) }
   match step {
-    :adopt(size) => @adopt(Int(size) % 40)
+    :adopt(size) => @adopt(Int(size) % (40 * @scale))
     :release(pick) => {
       i = @which(pick)
       @pool.release(@handles.remove(i))
@@ -135,7 +137,7 @@ fn World.step(edit self, edit loans: List<Loan>, step: Step) {
       (start, end) = range_in(@strings[i].size, a, b)
       for edit cell in @strings[i][start..end] { cell.value = cell.value +% 101 }
       @pool.write(edit @handles[i], start, values(@strings[i][start..end]))
-      if start < end { @copy_shared_pieces(i, start, end) }
+      if start < end { @copy_shared_blocks(i, start, end) }
     }
     :lend(pick) => {
       i = @which(pick)
@@ -147,28 +149,44 @@ fn World.step(edit self, edit loans: List<Loan>, step: Step) {
       @pool.give_back(loans.remove(i))
       @lent_strings.remove(i)
     }
-    :compact(allowance) => @compact(Int(allowance) % 64)
+    :compact(allowance) => @compact(Int(allowance) % (64 * @scale))
   }
 }
 
-// Gives each piece in a range a buffer of its own, if any other piece is in its buffer.
-fn World.copy_shared_pieces(edit self, i: Int, start: Int, end: Int) {
+// Goes through the pieces in a range, and copies from each whose buffer has any other piece in it.
+fn World.copy_shared_blocks(edit self, i: Int, start: Int, end: Int) {
   size = @strings[i].size
   var from = 0
   for to in 1..=size {
     if to < size and not @strings[i][to].starts_piece { continue }
-    buffer = @strings[i][from].buffer
-    is_shared = @cells().count(cell => cell.starts_piece and cell.buffer == buffer) > 1
-    if is_shared and from < end and start < to {
-      for offset, edit cell in @strings[i][from..to] {
-        cell = Cell { ..cell, buffer: @buffer_sizes.size, offset }
-      }
-
-      @buffer_sizes.push(to - from)
+    if from < end and start < to and @pieces_in(@strings[i][from].buffer) > 1 {
+      copied = move_blocks(edit @strings[i][from..to], start - from, end - from, @buffer_sizes.size)
+      @buffer_sizes.push(copied)
     }
 
     from = to
   }
+}
+
+fn World.pieces_in(self, buffer: Int) -> Size {
+  @cells().count(cell => cell.starts_piece and cell.buffer == buffer)
+}
+
+// Moves each block of a piece that overlaps a range to a new buffer, and returns that one's size.
+fn move_blocks(edit piece: [Cell], start: Int, end: Int, buffer: Int) -> Size {
+  var moved = 0
+  for at, edit cell in piece {
+    block_start = at / 4096 * 4096
+    if block_start < end and start < block_start + 4096 {
+      cell = Cell { ..cell, buffer, offset: moved, starts_piece: moved == 0 }
+      moved += 1
+    } else if moved > 0 {
+      cell.starts_piece = true
+      break
+    }
+  }
+
+  moved
 }
 
 fn World.compare(self, i: Int, j: Int) {
@@ -236,11 +254,12 @@ fn lent_size(pool: Pool) -> Size { pool.usage().filter(b => b.is_lent).sum(b => 
 
 // Closes up the gaps between the bytes that are seen in a buffer.
 fn World.pack(edit self, buffer: Int) {
-  seen = Set.of(@cells().filter(cell => cell.buffer == buffer).map(cell => cell.offset))
+  offsets = @cells().filter(cell => cell.buffer == buffer).map(cell => cell.offset)
+  seen = Set.of(offsets).keys().sorted()
   @buffer_sizes[buffer] = seen.size
   for edit cells in @strings {
     for edit cell in cells {
-      if cell.buffer == buffer { cell.offset = seen.count(offset => offset < cell.offset) }
+      if cell.buffer == buffer { cell.offset = seen.partition_point(at => at < cell.offset) }
     }
   }
 }
@@ -249,11 +268,20 @@ fn in_order(usage: [BufferUsage]) -> List<BufferUsage> {
   usage.sorted_by(buffer => (buffer.size, buffer.visible, buffer.is_lent))
 }
 
+fn piece_sizes(cells: [Cell]) -> List<Int> {
+  var sizes = List<Int>()
+  for cell in cells {
+    if cell.starts_piece { sizes.push(1) } else { sizes[sizes.size - 1] += 1 }
+  }
+
+  sizes
+}
+
 fn World.check(self, loans: [Loan]) {
   for i, handle in @handles {
     bytes = values(@strings[i])
     expect handle.size == bytes.size and @pool.to_list(handle) == bytes
-    expect @pool.chunks(handle).count() == @strings[i].count(cell => cell.starts_piece)
+    expect @pool.chunks(handle).map(chunk => chunk.size) == piece_sizes(@strings[i])
     for at in [0, bytes.size / 2, bytes.size - 1] { expect @pool.get(handle, at) == bytes.get(at) }
   }
 
@@ -267,8 +295,8 @@ fn World.check(self, loans: [Loan]) {
 }
 
 // Takes no more steps once the strings and loans add up to more than `max_bytes`.
-fn run(steps: [Step], max_bytes: Int = Int.max_value()) {
-  var world = World { pool: Pool.new() }, loans = List<Loan>()
+fn run(steps: [Step], max_bytes: Int = Int.max_value(), scale: Int = 1) {
+  var world = World { pool: Pool.new(), scale }, loans = List<Loan>()
   for step in steps {
     world.step(edit loans, step) catch _ { panic("every range is within its string") }
     world.check(loans)
@@ -290,7 +318,7 @@ test "a pool behaves like plain lists over a long run" {
   var rng = random.new(each(0..12))
   may_write = each(false, true)
   run(List.filled_by(250, _ => {
-    (a, b, c) = (u8(rng.below(256)), u8(rng.below(256)), u8(rng.below(256)))
+    (a, b, c) = (u16(rng.below(256)), u16(rng.below(256)), u16(rng.below(256)))
     match rng.below(19) {
       0 | 1 => Step.adopt(a)
       2 | 3 | 4 => :release(a)
@@ -308,4 +336,32 @@ test "a pool behaves like plain lists over a long run" {
       else => :compare(a, b)
     }
   }))
+}
+
+// A position that's at the edge or in the middle of a block, or a byte to either side.
+fn near_an_edge(edit rng: random.Rng) -> Pick {
+  u16(max(rng.below(5) * 2048 + rng.below(3) - 1, 0))
+}
+
+// The reads above are shorter than a block, so a write to one copies all of its piece.
+test "a pool behaves like plain lists when its pieces have several blocks" {
+  var rng = random.new(each(0..12))
+  steps = List.filled_by(80, _ => {
+    (a, b, c) = (u16(rng.below(65_536)), near_an_edge(edit rng), near_an_edge(edit rng))
+    match rng.below(16) {
+      0 => Step.adopt(a)
+      1 | 2 => :release(a)
+      3 => :share(a)
+      4 => :slice(a, b, c)
+      5 => :split_to(a, b)
+      6 => :append(a, b)
+      7 => :join(a, b)
+      8 => :lend(a)
+      9 => :give_back(a)
+      10 => :compact(a)
+      else => :write(a, b, c)
+    }
+  })
+
+  run([Step.adopt(19_000), :share(0)] + steps, max_bytes: 150_000, scale: 500)
 }
