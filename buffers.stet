@@ -190,25 +190,29 @@ internal fn Buffers.release(edit self, id: BufferId) {
   }
 }
 
-// Overwrites part of a piece, and returns the piece to use in its place. Unless it's the only
-// reference to its buffer, it first moves to a copy, so that no other piece sees the change.
-internal fn Buffers.write(edit self, piece: Piece, offset: Size, bytes: [u8]) -> Piece {
-  require offset + bytes.size <= piece.size
+// Moves a piece to a new buffer of just its size, and returns the piece to use in its place.
+internal fn Buffers.unshare(edit self, piece: Piece) -> Piece {
   proved require @holds(piece)
 
-  claim @holds(result) and result.size == piece.size
-  claim @seen_by(result) == overwritten((old self).seen_by(piece), offset, bytes)
-  claim @exchanged(old self, [piece], [result])
+  claim @holds(result) and result.size == piece.size and @reference_count(result.buffer) == 1
+  claim @seen_by(result) == (old self).seen_by(piece) and @exchanged(old self, [piece], [result])
+  claim @bytes_held <= old @bytes_held + piece.size
 
-  var target = piece
-  if @is_shared(piece.buffer) {
-    private = copy @view(piece)
-    target = @add(take private)
-    @release(piece.buffer)
-  }
+  private = copy @view(piece)
+  moved = @add(take private)
+  @release(piece.buffer)
+  moved
+}
 
-  @entries[Int(target.buffer)].storage.overwrite(target.start + offset, bytes)
-  target
+// Overwrites part of a piece that has its buffer to itself, so that no other piece sees the change.
+internal fn Buffers.write(edit self, piece: Piece, offset: Size, bytes: [u8]) {
+  require offset + bytes.size <= piece.size
+  proved require @holds(piece) and @reference_count(piece.buffer) == 1
+
+  claim @holds(piece) and @seen_by(piece) == overwritten((old self).seen_by(piece), offset, bytes)
+  claim @exchanged(old self, [piece], [piece]) and @bytes_held == old @bytes_held
+
+  @entries[Int(piece.buffer)].storage.overwrite(piece.start + offset, bytes)
 }
 
 // Returns a buffer's own memory, and keeps it in place until the matching `end_loan`. The caller

@@ -1,6 +1,7 @@
 // A byte string as a sequence of pieces. Each piece in a Rope holds one reference to its buffer.
 part proofs/rope
 
+import hint
 import ./buffers { BufferId, Buffers, Piece, max_size, overwritten, pieces_in }
 
 // A write copies a shared piece in blocks of this size, counted from the piece's own start.
@@ -276,14 +277,13 @@ internal fn Rope.write(edit self, edit buffers: Buffers, at: Size, bytes: [u8]) 
     var piece = @piece(index)
     size = min(piece.size - offset, rest.size)
     if buffers.is_shared(piece.buffer) {
-      (index, offset) = @isolate_blocks(edit buffers, index, offset, size)
+      (index, offset) = @copy_blocks(edit buffers, index, offset, size)
       piece = @piece(index)
     }
 
     spec (pieces, before) = (@pieces(), buffers)
-    written = buffers.write(piece, offset, rest[..size])
-    @repoint(index, written)
-    proof one_piece_written(before, buffers, pieces, index, written, offset, rest[..size])
+    buffers.write(piece, offset, rest[..size])
+    proof one_piece_written(before, buffers, pieces, index, piece, offset, rest[..size])
     proof writes_add_up(whole, at, bytes, bytes.size - rest.size, size)
     rest = rest[size..]
     index += 1
@@ -291,9 +291,9 @@ internal fn Rope.write(edit self, edit buffers: Buffers, at: Size, bytes: [u8]) 
   }
 }
 
-// Makes a separate piece of the blocks that hold `size` bytes of a piece, from `offset` on, so that
-// they can be copied without the rest. Returns the new index and offset of those bytes.
-fn Rope.isolate_blocks(
+// Moves the blocks that hold `size` bytes of a piece, from `offset` on, to a buffer of their own,
+// and leaves the rest of it where it is. Returns the new index and offset of those bytes.
+fn Rope.copy_blocks(
   edit self,
   edit buffers: Buffers,
   index: Size,
@@ -303,12 +303,15 @@ fn Rope.isolate_blocks(
   proved require @is_valid(buffers) and index < @pieces().size
   proved require size > 0 and offset + size <= @pieces()[index].size
 
+  hint.no_inline()  // Inlining this slows down the writes that are in place.
   start = offset - offset % block_size
   end = (offset + size).round_up(block_size)
   if end < @piece(index).size { @cut_piece(edit buffers, index, end) }
-  if start == 0 { return (index, offset) }
-  @cut_piece(edit buffers, index, start)
-  (index + 1, offset - start)
+  if start > 0 { @cut_piece(edit buffers, index, start) }
+  blocks = index + Int(start > 0)
+  copied = buffers.unshare(@piece(blocks))
+  @repoint(blocks, copied)
+  (blocks, offset - start)
 }
 
 // Makes two pieces of one, which both stay in its buffer.
