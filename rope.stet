@@ -259,6 +259,7 @@ internal fn Rope.write(edit self, edit buffers: Buffers, at: Size, bytes: [u8]) 
   claim @is_valid(buffers) and buffers.exchanged(old buffers, had, @pieces())
   claim size_of(@pieces()) == size_of(had)
   claim buffers.string(@pieces()) == overwritten(whole, at, bytes)
+  claim buffers.bytes_held <= old buffers.bytes_held + bytes.size + 2 * (block_size - 1)
   claim if bytes.is_empty() { buffers.only_freed_since(old buffers) }
   claim terminates
 
@@ -272,6 +273,11 @@ internal fn Rope.write(edit self, edit buffers: Buffers, at: Size, bytes: [u8]) 
     invariant @is_valid(buffers) and buffers.exchanged(old buffers, had, @pieces())
     invariant buffers.string(@pieces()) == overwritten(whole, at, bytes[..done])
     invariant if not rest.is_empty() { is_place(@pieces(), at + done, index, offset) }
+    invariant if done == 0 { buffers.only_freed_since(old buffers) } else { offset == 0 }
+
+    // Only the first and the last block can have bytes that aren't written.
+    invariant buffers.bytes_held - old buffers.bytes_held
+      <= done + if rest.is_empty() { 2 * (block_size - 1) } else { block_size - 1 }
     decreases rest.size
 
     var piece = @piece(index)
@@ -300,8 +306,21 @@ fn Rope.copy_blocks(
   offset: Size,
   size: Size,
 ) -> (Size, Size) {
-  proved require @is_valid(buffers) and index < @pieces().size
-  proved require size > 0 and offset + size <= @pieces()[index].size
+  spec had = (old self).pieces()
+
+  proved require @is_valid(buffers) and index < had.size
+  proved require size > 0 and offset + size <= had[index].size
+
+  claim @has_the_string_of(buffers, old self, old buffers)
+  claim is_place(@pieces(), size_of(had[..index]) + offset, result.0, result.1)
+  claim buffers.reference_count(@pieces()[result.0].buffer) == 1
+  claim buffers.bytes_held <= old buffers.bytes_held + @pieces()[result.0].size
+
+  // Less than a block is copied on either side of those bytes, and nothing beyond the piece.
+  claim result.1 <= min(block_size - 1, offset)
+  claim 0
+    <= @pieces()[result.0].size - (result.1 + size)
+    <= min(block_size - 1, had[index].size - (offset + size))
 
   hint.no_inline()  // Inlining this slows down the writes that are in place.
   start = offset - offset % block_size
@@ -309,18 +328,30 @@ fn Rope.copy_blocks(
   if end < @piece(index).size { @cut_piece(edit buffers, index, end) }
   if start > 0 { @cut_piece(edit buffers, index, start) }
   blocks = index + Int(start > 0)
+  spec (pieces, before) = (@pieces(), buffers)
   copied = buffers.unshare(@piece(blocks))
   @repoint(blocks, copied)
+  proof one_piece_written(before, buffers, pieces, blocks, copied, 0, [])
   (blocks, offset - start)
 }
 
 // Makes two pieces of one, which both stay in its buffer.
 fn Rope.cut_piece(edit self, edit buffers: Buffers, index: Size, at: Size) {
-  proved require @is_valid(buffers) and index < @pieces().size and 0 < at < @pieces()[index].size
+  spec had = (old self).pieces()
+
+  proved require @is_valid(buffers) and index < had.size and 0 < at < had[index].size
+
+  claim @has_the_string_of(buffers, old self, old buffers) and buffers.only_freed_since(old buffers)
+  claim @pieces().size == had.size + 1 and @pieces()[..index] == had[..index]
+  claim @pieces()[index].size == at and @pieces()[index + 1].size == had[index].size - at
 
   piece = @piece(index)
+  (first, second) = (piece.part(0, at), piece.part(at, piece.size - at))
   buffers.retain(piece.buffer)
-  @replace_with_two(index, piece.part(0, at), piece.part(at, piece.size - at))
+  @replace_with_two(index, first, second)
+  prove had == had[..index] + [piece] + had[index + 1..]
+  proof neighbors_merge(old buffers, had[..index], first, second, piece, had[index + 1..])
+  proof survivors_are_unchanged(old buffers, buffers, @pieces())
 }
 
 // Records that a piece's bytes are now somewhere else. The caller moves its reference.
@@ -535,6 +566,14 @@ internal spec fn Rope.is_sound(self) -> Bool {
 
 internal spec fn Rope.is_valid(self, buffers: Buffers) -> Bool {
   @is_sound() and size_of(@pieces()) <= max_size and buffers.backs(@pieces())
+}
+
+// Whether a rope has the bytes that it had before, though its pieces may differ.
+spec fn Rope.has_the_string_of(self, buffers: Buffers, was: Rope, before: Buffers) -> Bool {
+  @is_valid(buffers)
+    and buffers.exchanged(before, was.pieces(), @pieces())
+    and size_of(@pieces()) == size_of(was.pieces())
+    and buffers.string(@pieces()) == before.string(was.pieces())
 }
 
 // Whether the byte at a position is at this offset in the piece that has this index.
