@@ -64,6 +64,17 @@ buffers. `handle.size` is its length. Everything else is a method of the pool.
 ## Speed
 Cutting and joining take time for each piece that they share, move or drop, and none for each byte.
 A split or an `append` moves only the side that has fewer pieces.
+
+A write finds its place by a binary search. In a piece that has its buffer to itself, it then just
+overwrites. In a shared one, it first copies the blocks that it touches: 4,096 bytes each, counted
+from the piece's own start. The copy has a buffer to itself, so the next write there is in place.
+What lies before and after it stays shared, even if only with the rest of the same string.
+
+So a write can add two pieces to its string. To make room, it shifts the pieces on the side that has
+fewer, at about 3 ns each. That only matters for scattered writes to a string of some 100,000 pieces
+or more, and working from either end avoids it. 100,000 writes of a byte, all over a shared 64 MiB,
+take 0.2 s.
+
 `usage`, `bytes_visible` and `compact` go through every piece in the pool, so call them now and
 then, and not after each read. bench/main.stet gave these times on one core:
 
@@ -71,6 +82,10 @@ then, and not after each read. bench/main.stet gave these times on one core:
 |-|-|
 | Slice and release | 23 ns |
 | Split, and join again | 43 ns |
+| Write four bytes in place | 12 ns |
+| Write a byte to a shared block, going from front to back | 1.3 µs |
+| The same, to each block of 64 MiB in a random order | 6 µs |
+| The same, to each block of 1 GiB in a random order | 90 µs |
 | Read a random byte of a string of a million pieces | 1.2 µs |
 | Compact 512 MiB in 8,192 buffers, with a survivor in each | 10 ms |
 | Compact 512 MiB in 8 buffers, with a million survivors | 120 ms |

@@ -90,10 +90,34 @@ fn time_a_million_pieces() {
   })
 }
 
+// Each write lands in a block that's still shared, so it copies that block and cuts a piece.
+fn time_a_write_to_each_block(mebibytes: Int) {
+  var pool = Pool.new(), rng = random.new(3)
+  body = pool.adopt(List.filled(mebibytes << 20, u8(1)))
+  var starts = List.filled_by(body.size / 4096, block => block * 4096)
+  Console.print("a write to each block of a shared {mebibytes} MiB:")
+  for is_shuffled in [false, true] {
+    if is_shuffled { rng.shuffle(edit starts) }
+    var share = pool.share(body)
+    time(
+      if is_shuffled { "  in a random order" } else { "  from front to back" },
+      starts.size,
+      () => {
+        for start in starts { pool.write(edit share, start, "x") }
+        pool.bytes_held()
+      },
+    )
+
+    pool.release(share)
+  }
+}
+
 fn main() {
   time_one_piece()
   time_a_million_pieces()
   time_compaction(8192, 65_536, 1)
   time_compaction(8, 64 << 20, 125_000)
   time_compaction(million, 512, 1)
+  time_a_write_to_each_block(64)
+  time_a_write_to_each_block(1024)
 }
