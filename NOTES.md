@@ -1,28 +1,10 @@
 # Notes
 
 ## Open questions
-- **Should a pool be able to take back what a stopped request held?** If a panic or a limit stops a
-  task that owns a handle or a loan of a shared pool, it stays out until the pool goes, and a loan
-  keeps its whole buffers. Stet's cleanups run after a stop, but can't be given a handle or a loan.
-  The alternative is to release by a plain id too, which a cleanup could do, but then the compiler
-  couldn't rule out a use after release.
-- **Should a list's spare capacity count as memory held?** Stet doesn't reveal a list's capacity,
-  and trimming it always copies. So `adopt` doesn't copy, and counts a buffer as its size. To keep a
-  short read honest, adopt the whole buffer and `trim` the handle, or use `copy_in`. Otherwise the
-  loss is silent: 4,000 lists of 64 KiB, truncated to 20 bytes, took 268 MiB and counted as 80,000
-  bytes. The alternative is for `adopt` always to copy.
-- **Does "memory held" include bookkeeping?** Here it means the bytes of the backing buffers. The
-  tables of handles and buffers aren't counted. They're reused, and compaction doesn't grow them.
-  But they never shrink: a pool that once had a million buffers still took 136 MiB when empty, and
-  25 ms to compact. The alternative is for `compact` to drop their vacant ends.
-- **May lending copy inside a request?** A loan holds a `Frozen`, so that it can be read while the
-  pool changes. In a request, a pool task or an isolated task, Stet copies a value into and out of a
-  `Frozen`, unless `main` holds the pool. So each turn from writing to lending, or back, copies the
-  buffer: 8 ms for a round on 16 MiB. It still stays put while it's lent. The alternative is to
-  read a loan through its pool, which then can't change during the read.
-- **Should pools be told apart even if their `Random`s have the same seed?** A package has no other
-  source of identity, so such pools share an id (see below). The alternative is for `Pool.new` to
-  take an id from its caller.
+- **Do scattered writes have to stay fast in a string of gigabytes?** A write that cuts a piece
+  shifts the string's pieces on the side that has fewer. Writing to every block in a random order
+  takes 0.1 s for a shared 64 MiB, but about 25 s for 1 GiB. The alternative is to keep the pieces
+  in a tree, which would make cutting and joining at the ends slower.
 
 ## Rules that must always hold
 1. Compaction never changes the bytes that I see through any handle.
@@ -41,8 +23,21 @@
 - A call that fails with `OutOfRange` changes nothing. If a write's end is beyond the largest Int,
   it's reported as that Int.
 - A handle or a loan of another pool panics before anything changes, unless its range is refused
-  first. Two pools draw the same id from `Random`s with the same seed. Then a stray handle is still
-  refused, unless one of the pool's own has the same slot and size, and it's taken for that one.
+  first.
+- `Pool.new` takes no id, so two pools draw the same one from `Random`s with the same seed. Then a
+  stray handle is still refused, unless one of the pool's own has the same slot and size, and it's
+  taken for that one.
+- There's no release by id, so that the compiler can rule out a use after release. If a task is
+  stopped while it owns a handle or a loan, that stays out until the pool goes, and a loan keeps its
+  whole buffers.
+- `adopt` doesn't copy. It counts a buffer as its list's size, and not its spare capacity, which
+  Stet doesn't reveal.
+- Memory held means the buffers' bytes. The tables of handles and buffers aren't counted. They stay
+  at their largest size and are reused, and compaction doesn't grow them.
+- Lending may copy in a pool that a request or an isolated task makes for itself. A loan holds a
+  `Frozen`, so that it can be read while the pool changes, and there Stet copies a value into and
+  out of one. So each turn from writing to lending, or back, copies the buffer. It still stays put
+  while it's lent.
 - Joining panics, before any string changes, if the result would have more than 2^56 bytes.
 - Joining makes the two pieces at the seam into one if they're next to each other in one buffer.
 - A write overwrites, and never grows a string. It goes through the pieces from front to back, and

@@ -47,8 +47,12 @@ buffers. `handle.size` is its length. Everything else is a method of the pool.
 
 - **Release every handle.** One that's only dropped keeps its bytes until the pool goes.
   `handle_count()` shows such a leak.
-- **Don't truncate a list before you adopt it.** The pool can't see spare capacity. Adopt the whole
-  buffer, and `trim` the handle.
+- **Don't truncate a list before you adopt it.** `adopt` doesn't copy, and doesn't count spare
+  capacity, so compaction never frees that. Adopt the whole buffer and `trim` the handle, or use
+  `copy_in`.
+- **Memory held means the buffers' bytes.** The pool's tables take about 50 bytes more for each
+  handle, and 70 for each buffer. They stay at their largest size, and are reused. So after a
+  million small buffers have come and gone, each with a handle, an empty pool takes about 119 MiB.
 - **You can write before or after you cut.** Either way, one write raises the memory held by at most
   its own size plus 8,190. The bytes that it replaced stay in their old buffer, and `compact` can
   free them once nothing sees them.
@@ -56,9 +60,11 @@ buffers. `handle.size` is its length. Everything else is a method of the pool.
   isolated task makes for itself, a buffer is copied whole by its first loan, and again by a write
   after that. NOTES.md says why. With a shared pool, Stet instead copies a request's list once, on
   its way to `adopt`.
-- **Let a task that may be stopped only borrow a handle or a loan.** If a panic or a limit stops the
-  task that owns one, a shared pool never gets it back, and a lent buffer is never compacted. So
-  lend before `tasks.isolated`, and give back after it.
+- **Let a task that may be stopped only borrow a handle or a loan.** There's no release by id. If a
+  panic or a limit stops the task that owns one, a shared pool never gets it back, and a lent buffer
+  is never compacted. So lend before `tasks.isolated`, and give back after it.
+- **Don't give two pools a `Random` with the same seed.** `Pool.new` takes no id, so they'd draw the
+  same one, and may mistake each other's handles.
 - A range outside a string fails with `OutOfRange`.
 
 ## Speed
