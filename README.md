@@ -107,7 +107,9 @@ claims are at the top of each call, and terms.stet defines their words.
   really moved and freed.
 - **The best buffers go first.** One that isn't lent and has bytes that nothing sees is only passed
   over if those that are at least as good left no room for it.
-- **A write** changes just the bytes that you asked it to, and alters no other handle.
+- **A write** changes just the bytes that you asked it to, and alters no other handle or loan. It
+  raises `bytes_held` by at most its own size plus 8,190, and an empty one makes no buffer.
+- **Nothing else raises `bytes_held`,** except that `adopt` and `copy_in` add just their size.
 - **A lent buffer stays put.** A loan reads the bytes that its handle had. Until it's given back, no
   call frees, compacts or overwrites a buffer that it reads.
 - **Cutting and joining** give the bytes that plain strings would, alter no other handle, and make
@@ -130,7 +132,10 @@ be whatever has a slot in the pool's table, and rely on the compiler to stop two
 - That adopting, cutting, joining, comparing and lending make no copy behind the scenes. So it's
   only tested that a loan reads the buffer's own memory, and not a copy of it. Lending in an
   isolated task is the exception above (tests/tasks.tests).
-- That a write copies no more than NOTES.md says, and that a join merges pieces which are adjacent.
+- That a write copies just the blocks that it touches, and none of a piece that has its buffer to
+  itself. Also what it allocates (tests/writes.tests), and that many small writes are quick
+  (test/many_writes.stet).
+- That a join merges pieces which are adjacent.
 - What splitting, appending and compacting allocate, and that a string which gets shorter gives back
   the room for its pieces (tests/costs.tests). The pool's own count of that room is proved to stay
   within four times the pieces.
