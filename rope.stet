@@ -1,7 +1,6 @@
 // A byte string as a sequence of pieces. Each piece in a Rope holds one reference to its buffer.
 part proofs/rope
 
-import hint
 import ./buffers { BufferId, Buffers, Piece, max_size, overwritten, pieces_in }
 
 // A write copies a shared piece in blocks of this size, counted from the piece's own start.
@@ -263,9 +262,17 @@ internal fn Rope.write(edit self, edit buffers: Buffers, at: Size, bytes: [u8]) 
   claim if bytes.is_empty() { buffers.only_freed_since(old buffers) }
   claim terminates
 
+  if bytes.is_empty() { return }
+  proof string_size(buffers, had)
+
+  // Most strings are one piece, and a write in place then needs no search and no loop.
+  if self is :single(piece) and not buffers.is_shared(piece.buffer) {
+    buffers.write(piece, at, bytes)
+    return
+  }
+
   var rest = bytes
   var (index, offset) = @locate(at)
-  proof string_size(buffers, had)
   while not rest.is_empty() {
     spec done = bytes.size - rest.size
 
@@ -273,7 +280,7 @@ internal fn Rope.write(edit self, edit buffers: Buffers, at: Size, bytes: [u8]) 
     invariant @is_valid(buffers) and buffers.exchanged(old buffers, had, @pieces())
     invariant buffers.string(@pieces()) == overwritten(whole, at, bytes[..done])
     invariant if not rest.is_empty() { is_place(@pieces(), at + done, index, offset) }
-    invariant if done == 0 { buffers.only_freed_since(old buffers) } else { offset == 0 }
+    invariant if done == 0 { buffers.bytes_held == old buffers.bytes_held } else { offset == 0 }
 
     // Only the first and the last block can have bytes that aren't written.
     invariant buffers.bytes_held - old buffers.bytes_held
@@ -322,7 +329,6 @@ fn Rope.copy_blocks(
     <= @pieces()[result.0].size - (result.1 + size)
     <= min(block_size - 1, had[index].size - (offset + size))
 
-  hint.no_inline()  // Inlining this slows down the writes that are in place.
   start = offset - offset % block_size
   end = (offset + size).round_up(block_size)
   if end < @piece(index).size { @cut_piece(edit buffers, index, end) }
