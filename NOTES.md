@@ -1,10 +1,7 @@
 # Notes
 
 ## Open questions
-- **Do scattered writes have to stay fast in a string of gigabytes?** A write that cuts a piece
-  shifts the string's pieces on the side that has fewer. Writing to every block in a random order
-  takes 0.1 s for a shared 64 MiB, but about 25 s for 1 GiB. The alternative is to keep the pieces
-  in a tree, which would make cutting and joining at the ends slower.
+None.
 
 ## Rules that must always hold
 1. Compaction never changes the bytes that I see through any handle.
@@ -18,6 +15,10 @@
 7. No position that I pass, however wild, makes a call panic.
 8. One write raises the memory held by no more than the bytes written plus 8,190, however large the
    string is and however it was cut and joined.
+9. Whenever a call returns or fails, the memory held is no more than the ceiling.
+10. A call is refused for lack of room only if no compaction could have made it fit, and then
+    nothing changes: no byte is written, and no buffer is moved.
+11. Making room never changes the bytes that a handle sees, and never moves a lent buffer.
 
 ## Other rules
 - A call that fails with `OutOfRange` changes nothing. If a write's end is beyond the largest Int,
@@ -53,3 +54,14 @@
 - While one buffer is being compacted, its old and new memory both exist. Rule 2 is about what's
   held once the call returns.
 - Lending any part of a buffer keeps all of that buffer in place.
+- The floor is what the pool would hold if every buffer that isn't lent were compacted, and the room
+  is the ceiling less the floor. A ceiling below the floor is refused, and the old one stays.
+- `adopt` and `copy_in` need their size, and a write needs just what it copies. The bytes that it's
+  about to replace aren't room. A write's range is checked before its need.
+- Room is made only when the memory held plus the need is over the ceiling, or a new ceiling is
+  below the memory held. Every buffer that isn't lent and is at most half visible is compacted, and
+  then others in compaction's order until the call fits. There's no allowance.
+- A refused `adopt` hands its list back inside the failure, so a call that isn't refused is written
+  as it always was.
+- The totals of making room leave out `compact`, and outlast the ceiling. They're Ints and not
+  Sizes, since a busy server could free 2^56 bytes in a year or two.
