@@ -80,6 +80,24 @@ pub fn Pool.compact(edit self, allowance: Size) -> Savings {
   survey = Survey.new(@buffers, @slots)
   candidates = @candidates(survey)
   plan = choose(candidates, allowance)
+  savings = @carry_out(plan, survey)
+  proof totals_follow_the_plan(old self, self, plan)
+  proof ranks_follow_the_plan(old self, self, candidates, plan, allowance)
+  savings
+}
+
+// Compacts each buffer in a plan.
+fn Pool.carry_out(edit self, plan: [Candidate], survey: Survey) -> Savings {
+  proved require are_distinct(plan) and every candidate in plan {
+    survey.has_group(candidate.id) and @is_ready(candidate, survey.group(candidate.id))
+  }
+
+  claim @keeps_all(old self) and every loan: Loan { @keeps_loan(old self, loan) }
+  claim @handles_gained(old self) == 0 and @has_carried_out(old self, plan)
+  claim @bytes_gained(old self) == -result.bytes_freed
+  claim result.buffers_compacted == plan.size
+  claim result.bytes_copied == plan.sum(chosen => chosen.cost)
+
   held_before = @bytes_held()
   var savings = Savings {}, starts = List<Size>()
   for done, candidate in plan {
@@ -97,8 +115,6 @@ pub fn Pool.compact(edit self, allowance: Size) -> Savings {
     savings.bytes_copied += @buffers.bytes(id).size
   }
 
-  proof totals_follow_the_plan(old self, self, plan)
-  proof ranks_follow_the_plan(old self, self, candidates, plan, allowance)
   savings.bytes_freed = held_before - @bytes_held()
   savings
 }
