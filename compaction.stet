@@ -60,6 +60,9 @@ pub fn Pool.compact(edit self, allowance: Size) -> Savings {
   claim @bytes_held() == (old self).bytes_held() - result.bytes_freed
   claim result.bytes_copied <= allowance
 
+  // No allowance gets below the floor, so a call that needs more than the room could never fit.
+  claim @bytes_held() >= (old self).floor()
+
   // A buffer that's moved ends up with just its visible bytes, and the report counts those.
   claim every id: BufferId {
     if @moved(old self, id) {
@@ -94,7 +97,7 @@ fn Pool.carry_out(edit self, plan: [Candidate], survey: Survey) -> Savings {
 
   claim @keeps_all(old self) and every loan: Loan { @keeps_loan(old self, loan) }
   claim @handles_gained(old self) == 0 and @has_carried_out(old self, plan)
-  claim @bytes_gained(old self) == -result.bytes_freed
+  claim @bytes_gained(old self) == -result.bytes_freed and result.bytes_freed == gain_of(plan)
   claim result.buffers_compacted == plan.size
   claim result.bytes_copied == plan.sum(chosen => chosen.cost)
 

@@ -48,6 +48,37 @@ internal fn choose(candidates: [Candidate], allowance: Size) -> List<Candidate> 
   plan
 }
 
+// Takes every candidate that's at most half visible, and then the best of the rest until `excess`
+// bytes are freed.
+internal fn choose_to_free(candidates: [Candidate], excess: Size) -> List<Candidate> {
+  claim every chosen in result { candidates.has(chosen) }
+  claim if are_distinct(candidates) { are_distinct(result) }
+  claim gain_of(result) >= min(excess, gain_of(candidates))
+
+  // A buffer is only left out if it's more than half visible, and no better than any that's taken.
+  claim every candidate in candidates {
+    result.has(candidate)
+      or (candidate.cost > candidate.gain
+        and every chosen in result { not outranks(candidate, chosen) })
+  }
+
+  // One that's more than half visible is only taken if the better ones don't free enough.
+  claim every chosen in result {
+    chosen.cost <= chosen.gain or gain_ahead_of(chosen, result) < excess
+  }
+
+  var ranked = copy candidates
+  ranked.sort_with(is_better)
+  var plan = List<Candidate>(), left = Int(excess)
+  for candidate in ranked {
+    if left <= 0 and candidate.cost > candidate.gain { break }
+    plan.push(candidate)
+    left -= candidate.gain
+  }
+
+  plan
+}
+
 // Compares gain per byte copied exactly, by cross-multiplying. A tie goes to the larger gain.
 fn is_better(a: Candidate, b: Candidate) -> Bool {
   claim result == outranks(a, b)
@@ -69,6 +100,13 @@ spec fn outranks(a: Candidate, b: Candidate) -> Bool { frees_more(a.gain, a.cost
 // What a plan spends on the buffers that are at least as good as this one.
 internal spec fn spent_ahead_of(candidate: Candidate, plan: [Candidate]) -> Int {
   plan.sum(chosen => if outranks(candidate, chosen) { 0 } else { chosen.cost })
+}
+
+internal spec fn gain_of(plan: [Candidate]) -> Int { plan.sum(chosen => chosen.gain) }
+
+// What a plan frees from the buffers that are better than this one.
+internal spec fn gain_ahead_of(candidate: Candidate, plan: [Candidate]) -> Int {
+  plan.sum(chosen => if outranks(chosen, candidate) { chosen.gain } else { 0 })
 }
 
 internal spec fn are_distinct(candidates: [Candidate]) -> Bool {

@@ -9,11 +9,14 @@ pub module
 // Callers pass positions and sizes that they read from a network, so no guard may rest on them.
 must only panic explicitly
 
-part compaction, loans, terms, proofs/slices, proofs/compaction
+part ceiling, compaction, loans, terms, proofs/slices, proofs/compaction
 
 import clock { random_id }
 import ./buffers { BufferId, Buffers, Piece, bytes_held_adds_up, overwritten, pieces_in }
-import ./plan { Candidate, are_distinct, choose, frees_more, spent_ahead_of }
+import ./plan {
+  Candidate, are_distinct, choose, choose_to_free, frees_more, gain_ahead_of, gain_of,
+  spent_ahead_of,
+}
 import ./rope { Rope, bystanders_are_unchanged, piece_in_string, same_string, size_of, string_size }
 import ./sightings { Sighting, is_seen, pack, seen_below, sees_the_same, visible_size }
 import ./slots { Holder, Slots }
@@ -28,6 +31,8 @@ pub unique type Pool {
   buffers: Buffers,
   // A handle's pieces are kept here and not in the handle, so that compaction can reach them all.
   slots: Slots,
+  ceiling: Size? = none,
+  room_made: RoomMade = RoomMade {},
 }
   claim @slots.is_sound()
 
@@ -46,6 +51,10 @@ pub unique type Pool {
   // Only a call that's given bytes may raise the memory held, and each of those says by how much.
   claim every pub method except [adopt, copy_in, write] { @bytes_gained(old self) <= 0 }
 
+  // Only the caller changes the ceiling, and only making room changes its totals.
+  claim every pub method except [set_ceiling, remove_ceiling] { @ceiling == old @ceiling }
+  claim every pub method except [set_ceiling] { @room_made == old @room_made }
+
 pub type Order = less | equal | greater
 
 // The bytes from `start` up to `end` were asked of a string that has `size` bytes.
@@ -60,6 +69,7 @@ OutOfRange is Shown {
 // The random id lets a pool tell its own handles from another's.
 pub fn Pool.new() -> Pool uses Random {
   claim result.slots.in_use() == 0
+  claim result.ceiling is none and result.room_made == RoomMade {}
 
   Pool { id: random_id(Int.max_value()), buffers: Buffers.new(), slots: Slots.new() }
 }

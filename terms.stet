@@ -153,6 +153,29 @@ spec fn Pool.copied_ahead_of(self, before: Pool, id: BufferId) -> Int {
   })
 }
 
+// What the pool would hold if every buffer that isn't lent were compacted.
+pub spec fn Pool.floor(self) -> Int {
+  @total(id => if @slots.loans_of(id) > 0 { @buffers.content(id).size } else { @visible_in(id) })
+}
+
+// How many bytes making room has freed.
+spec fn Pool.freed_for_room(self, before: Pool) -> Int {
+  @room_made.bytes_freed - before.room_made.bytes_freed
+}
+
+spec fn Pool.is_at_most_half_visible(self, id: BufferId) -> Bool {
+  2 * @visible_in(id) <= @buffers.content(id).size
+}
+
+// The bytes that were freed from the buffers that are better than this one.
+spec fn Pool.freed_ahead_of(self, before: Pool, id: BufferId) -> Int {
+  @total_for_moved(before, other => if before.outranks(other, id) {
+    before.waste_in(other)
+  } else {
+    0
+  })
+}
+
 spec fn part_of(bytes: [u8], start: Int, end: Int) -> [u8] {
   if 0 <= start <= end <= bytes.size { bytes[start..end] } else { [] }
 }

@@ -1,0 +1,125 @@
+// Limiting the memory that a pool holds, and compacting as needed to stay within that.
+part of slices
+
+// A ceiling was refused, since even compacting all that isn't lent would leave `floor` bytes.
+pub data BelowFloor { floor: Size }
+
+BelowFloor is Shown {
+  fn text(self) -> Text {
+    "the pool can't hold less than {@floor.with_noun("byte", "bytes")}"
+  }
+}
+
+// What a pool has done to make room, over its whole life. That can be more than a Size holds.
+pub data RoomMade { buffers_compacted: Int = 0, bytes_copied: Int = 0, bytes_freed: Int = 0 }
+
+// The most that the pool may hold, or none if there's no limit.
+pub fn Pool.ceiling(self) -> Size? {
+  claim result == @ceiling
+
+  @ceiling
+}
+
+// Limits `bytes_held` from now on. If the pool holds more than that already, it makes room.
+pub fn Pool.set_ceiling(edit self, ceiling: Size) fails BelowFloor {
+  claim fails == (ceiling < (old self).floor())
+  claim if fails BelowFloor(refusal) {
+    refusal.floor == (old self).floor() and identical(self, old self)
+  }
+
+  claim if succeeds { @ceiling == ceiling }
+  claim if ceiling >= (old self).bytes_held() { @room_made == old @room_made }
+  claim @keeps_all(old self)
+  claim @handles_gained(old self) == 0 and @bytes_gained(old self) == -@freed_for_room(old self)
+
+  @shrink_to(ceiling)
+  @ceiling = ceiling
+}
+
+pub fn Pool.remove_ceiling(edit self) {
+  claim @ceiling is none and @keeps_all(old self) and @copied_nothing(old self)
+  claim @handles_gained(old self) == 0
+
+  @ceiling = none
+}
+
+// The most bytes that could be added now, after making room, or none if there's no ceiling. Under a
+// ceiling, this goes through every piece in the pool.
+pub fn Pool.room(self) -> Size? {
+  claim if @ceiling is some(limit) { result == limit - @floor() } else { result is none }
+
+  ceiling = try @ceiling
+  ceiling - @floor_from(@candidates(Survey.new(@buffers, @slots)))
+}
+
+// The running totals of making room. They leave out calls of `compact`.
+pub fn Pool.room_made(self) -> RoomMade {
+  claim result == @room_made
+
+  @room_made
+}
+
+// Makes room until the pool holds at most `limit` bytes. If it can't, it changes nothing.
+fn Pool.shrink_to(edit self, limit: Int) fails BelowFloor {
+  claim fails == (limit < (old self).floor())
+  claim if fails BelowFloor(refusal) { refusal.floor == (old self).floor() }
+  claim if fails or (old self).bytes_held() <= limit { identical(self, old self) }
+  claim if succeeds { @bytes_held() <= limit }
+  claim @keeps_all(old self) and every loan: Loan { @keeps_loan(old self, loan) }
+  claim @handles_gained(old self) == 0 and @ceiling == old @ceiling
+
+  // The totals count what was really moved and freed.
+  claim @bytes_gained(old self) == -@freed_for_room(old self) and @freed_for_room(old self) >= 0
+  claim @room_made.bytes_copied - old @room_made.bytes_copied
+    == @total_for_moved(old self, id => (old self).visible_in(id))
+  claim @room_made.buffers_compacted - old @room_made.buffers_compacted
+    == @total_for_moved(old self, _ => 1)
+
+  // A buffer that's more than half visible is only moved if the better ones didn't free enough.
+  claim every id: BufferId {
+    if @moved(old self, id) {
+      (old self).is_worth_moving(id)
+        and @buffers.content(id).size == (old self).visible_in(id)
+        and ((old self).is_at_most_half_visible(id)
+          or (old self).bytes_held() - @freed_ahead_of(old self, id) > limit)
+    }
+  }
+
+  // A buffer is only passed over if it's more than half visible, and never for a worse one.
+  claim if succeeds and (old self).bytes_held() > limit {
+    every id: BufferId {
+      if (old self).is_worth_moving(id) and not @moved(old self, id) {
+        not (old self).is_at_most_half_visible(id) and every other: BufferId {
+          if @moved(old self, other) { not (old self).outranks(id, other) }
+        }
+      }
+    }
+  }
+
+  if @bytes_held() <= limit { return }
+  survey = Survey.new(@buffers, @slots)
+  candidates = @candidates(survey)
+  floor = @floor_from(candidates)
+  if limit < floor { fail BelowFloor { floor } }
+  plan = choose_to_free(candidates, @bytes_held() - limit)
+  savings = @carry_out(plan, survey)
+  @room_made.add(savings)
+}
+
+fn Pool.floor_from(self, candidates: [Candidate]) -> Size {
+  proved require are_distinct(candidates) and @has_candidates(candidates)
+
+  claim result == @floor() and result == @bytes_held() - gain_of(candidates)
+
+  @bytes_held() - candidates.sum(candidate => candidate.gain)
+}
+
+fn RoomMade.add(edit self, savings: Savings) {
+  @buffers_compacted = add_to_total(@buffers_compacted, savings.buffers_compacted)
+  @bytes_copied = add_to_total(@bytes_copied, savings.bytes_copied)
+  @bytes_freed = add_to_total(@bytes_freed, savings.bytes_freed)
+}
+
+fn add_to_total(total: Int, amount: Size) -> Int {
+  total.checked_add(amount) else panic("a running total is less than 2^63")
+}
