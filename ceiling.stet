@@ -1,6 +1,17 @@
 // Limiting the memory that a pool holds, and compacting as needed to stay within that.
 part of slices
 
+// A call needed more bytes than the ceiling leaves room for. If it was `adopt`, `buffer` is the
+// list that it was given, which can be offered again. For any other call it's empty.
+pub data NoRoom { need: Size, room: Size, buffer: List<u8> = [] }
+
+NoRoom is Shown {
+  fn text(self) -> Text {
+    need = @need.with_noun("byte", "bytes")
+    "the pool has no room for {need}, only for {@room.with_commas()}"
+  }
+}
+
 // A ceiling was refused, since even compacting all that isn't lent would leave `floor` bytes.
 pub data BelowFloor { floor: Size }
 
@@ -57,6 +68,20 @@ pub fn Pool.room_made(self) -> RoomMade {
   claim result == @room_made
 
   @room_made
+}
+
+// Sees to it that `need` more bytes fit under the ceiling. If they can't, it changes nothing.
+fn Pool.make_room(edit self, need: Size) fails NoRoom {
+  claim fails == not (old self).has_room_for(need)
+  claim if fails NoRoom(refusal) { refusal.reports(old self, need, []) }
+  claim if fails or (old self).fits(need) { identical(self, old self) }
+  claim if succeeds { @fits(need) }
+  claim @keeps_all(old self) and every loan: Loan { @keeps_loan(old self, loan) }
+  claim @handles_gained(old self) == 0 and @ceiling == old @ceiling
+  claim @bytes_gained(old self) == -@freed_for_room(old self) and @freed_for_room(old self) >= 0
+
+  ceiling = @ceiling else return
+  @shrink_to(ceiling - need) catch e { fail NoRoom { need, room: ceiling - e.floor } }
 }
 
 // Makes room until the pool holds at most `limit` bytes. If it can't, it changes nothing.

@@ -53,7 +53,7 @@ pub unique type Pool {
 
   // Only the caller changes the ceiling, and only making room changes its totals.
   claim every pub method except [set_ceiling, remove_ceiling] { @ceiling == old @ceiling }
-  claim every pub method except [set_ceiling] { @room_made == old @room_made }
+  claim every pub method except [adopt, copy_in, set_ceiling] { @room_made == old @room_made }
 
 pub type Order = less | equal | greater
 
@@ -76,21 +76,40 @@ pub fn Pool.new() -> Pool uses Random {
 
 // Makes `buffer` a backing buffer, without copying it. The pool can't see a list's spare capacity,
 // so after a short read, adopt the whole buffer and `trim` the handle instead of truncating it.
-pub fn Pool.adopt(edit self, take buffer: List<u8>) -> Handle {
-  claim @made(old self, result, old buffer) and @keeps_all(old self)
-  claim @handles_gained(old self) == 1 and @bytes_gained(old self) == result.size
+// If there's no room for it under the ceiling, the failure hands the list back.
+pub fn Pool.adopt(edit self, take buffer: List<u8>) -> Handle fails NoRoom {
+  spec need = (old buffer).size
+  claim fails == not (old self).has_room_for(need)
+  claim if fails NoRoom(refusal) { refusal.reports(old self, need, old buffer) }
+  claim if fails { identical(self, old self) }
+  claim if succeeds {
+    @made(old self, result, old buffer) and @added(old self, need)
+  }
+
+  claim @keeps_all(old self)
+  claim @handles_gained(old self) == Int(succeeds)
 
   size = buffer.size
+  @make_room(size) catch e { fail NoRoom { ..e, buffer: take buffer } }
+  spec ready = self
   rope: Rope = if size == 0 { :empty } else { :single(@buffers.add(take buffer)) }
-  proof others_are_unchanged(old self, @buffers, no_slot, no_slot, rope.pieces())
+  proof others_are_unchanged(ready, @buffers, no_slot, no_slot, rope.pieces())
   Handle { pool_id: @id, slot: @slots.add(:handle, take rope), size }
 }
 
 // Copies bytes into a new backing buffer of just their size.
-pub fn Pool.copy_in(edit self, bytes: [u8]) -> Handle {
-  claim @made(old self, result, bytes) and @keeps_all(old self)
-  claim @handles_gained(old self) == 1 and @bytes_gained(old self) == result.size
+pub fn Pool.copy_in(edit self, bytes: [u8]) -> Handle fails NoRoom {
+  claim fails == not (old self).has_room_for(bytes.size)
+  claim if fails NoRoom(refusal) { refusal.reports(old self, bytes.size, []) }
+  claim if fails { identical(self, old self) }
+  claim if succeeds {
+    @made(old self, result, bytes) and @added(old self, bytes.size)
+  }
 
+  claim @keeps_all(old self)
+  claim @handles_gained(old self) == Int(succeeds)
+
+  @make_room(bytes.size)  // This comes first, so that no copy is made until there's room for it.
   @adopt(copy bytes)
 }
 

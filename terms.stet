@@ -158,6 +158,30 @@ pub spec fn Pool.floor(self) -> Int {
   @total(id => if @slots.loans_of(id) > 0 { @buffers.content(id).size } else { @visible_in(id) })
 }
 
+// Whether this many more bytes would be within the ceiling as things stand.
+spec fn Pool.fits(self, need: Int) -> Bool {
+  if @ceiling is some(limit) { @buffers.bytes_held + need <= limit }
+}
+
+// Whether they would be once room was made.
+spec fn Pool.has_room_for(self, need: Int) -> Bool {
+  if @ceiling is some(limit) { need <= limit - @floor() }
+}
+
+spec fn NoRoom.reports(self, pool: Pool, need: Int, buffer: [u8]) -> Bool {
+  @need == need
+    and @buffer == buffer
+    and pool.ceiling is some(limit)
+    and @room == limit - pool.floor()
+}
+
+// Whether a call added just this many bytes, and made room for them only if they didn't fit.
+spec fn Pool.added(self, before: Pool, need: Int) -> Bool {
+  @bytes_gained(before) == need - @freed_for_room(before)
+    and @freed_for_room(before) >= 0
+    and if before.fits(need) { @room_made == before.room_made }
+}
+
 // How many bytes making room has freed.
 spec fn Pool.freed_for_room(self, before: Pool) -> Int {
   @room_made.bytes_freed - before.room_made.bytes_freed

@@ -1,5 +1,6 @@
 // Checks what a pool does at its ceiling: when it makes room, how much, and when it refuses.
-import slices { BelowFloor, Handle, Pool, RoomMade }
+import sim
+import slices { BelowFloor, Handle, NoRoom, Pool, RoomMade }
 
 // No two bytes are the same if they're close together.
 fn pattern(size: Size) -> List<u8> { List.filled_by(size, at => u8(at % 251)) }
@@ -77,4 +78,89 @@ test "the totals leave out calls of compact, and outlast the ceiling" {
 
   pool.remove_ceiling()
   expect pool.room_made() == totals(1, 10, 90)
+}
+
+test "reads fill the pool to its ceiling, and the next makes room in all of them" {
+  var pool = Pool.new(), ids = List<Handle>()
+  pool.set_ceiling(262_144)
+  for _ in 0..4 { ids.push(adopt_and_trim(edit pool, 65_536, 20)) }
+  expect pool.bytes_held() == 262_144 and pool.room_made() == totals(0, 0, 0)
+
+  ids.push(adopt_and_trim(edit pool, 65_536, 20))
+  expect pool.bytes_held() == 65_616 and pool.room_made() == totals(4, 80, 262_064)
+  for id in ids { expect pool.equals_bytes(id, pattern(20)) }
+}
+
+test "buffers that are more than half visible are compacted only as a call needs" {
+  var pool = Pool.new()
+  pool.set_ceiling(4000)
+  for size in [900, 600, 500, 100] { _ = adopt_and_trim(edit pool, 1000, size) }
+  expect pool.room() == 1900
+
+  _ = pool.copy_in(pattern(1))
+  expect pool.bytes_held() == 2601
+  _ = pool.copy_in(pattern(1500))
+  expect pool.bytes_held() == 3701
+  expect pool.copy_in(pattern(400)) fails NoRoom { need: 400, room: 399, .. }
+  expect pool.bytes_held() == 3701
+  _ = pool.copy_in(pattern(399))
+  expect pool.bytes_held() == 4000 and pool.room_made() == totals(4, 2100, 1900)
+}
+
+expect "{NoRoom { need: 4000, room: 1399, buffer: [1, 2] }}"
+  == "the pool has no room for 4,000 bytes, only for 1,399"
+
+// Returns why a list was refused.
+fn refusal_of(edit pool: Pool, take list: List<u8>) -> NoRoom {
+  _ = pool.adopt(list) catch e { return e }
+  panic("the list should have been refused")
+}
+
+test "a list that a loan left no room for can be offered again" {
+  var pool = Pool.new()
+  pool.set_ceiling(100_000)
+  loan = pool.lend(adopt_and_trim(edit pool, 65_536, 20))
+  refusal = refusal_of(edit pool, pattern(65_536))
+  expect refusal.need == 65_536 and refusal.room == 34_464
+
+  pool.give_back(loan)
+  second = pool.adopt(refusal.buffer)
+  expect pool.bytes_held() == 65_556 and pool.equals_bytes(second, pattern(65_536))
+}
+
+test "no bytes are copied by a refusal, or by offering a list again" {
+  var pool = Pool.new(), list = pattern(100_000)
+  pool.set_ceiling(99_999)
+  allocated = sim.bytes_allocated(() => {
+    expect pool.copy_in(list) fails NoRoom { .. }
+    refusal = refusal_of(edit pool, list.take())
+    pool.set_ceiling(100_000)
+    _ = pool.adopt(refusal.buffer)
+  })
+
+  expect allocated < 2000 and pool.bytes_held() == 100_000
+}
+
+test "a ceiling can be set at the floor, however much that has to copy" {
+  var pool = Pool.new()
+  whole = pool.adopt(List.filled(67_108_864, u8(1)))
+  for n in 0..4000 { _ = pool.slice(whole, n * 16_000, n * 16_000 + 20) }
+  pool.release(whole)
+  expect pool.set_ceiling(79_999) fails BelowFloor { floor: 80_000 }
+  expect pool.ceiling() is none and pool.bytes_held() == 67_108_864
+
+  pool.set_ceiling(80_000)
+  expect pool.bytes_held() == 80_000 and pool.adopt([]).size == 0
+  expect pool.adopt([7]) fails NoRoom { need: 1, room: 0, .. }
+
+  pool.remove_ceiling()
+  expect pool.adopt([7]).size == 1 and pool.bytes_held() == 80_001
+}
+
+test "a ceiling of zero admits only empty strings" {
+  var pool = Pool.new()
+  pool.set_ceiling(0)
+  expect pool.copy_in("").size == 0
+  expect pool.copy_in("x") fails NoRoom { need: 1, room: 0, .. }
+  expect pool.handle_count() == 1
 }

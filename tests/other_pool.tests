@@ -33,8 +33,9 @@ type Call =
 fn misuse(call: Call) {
   var ours = Pool.new(), theirs = Pool.new()
   var own = ours.copy_in("public"), foreign = theirs.copy_in("secret")
-  var own_loan = ours.lend(own), foreign_loan = theirs.lend(foreign)
   empty = ours.copy_in("")
+  _ = theirs.copy_in("")
+  var own_loan = ours.lend(own), foreign_loan = theirs.lend(foreign)
   if call == :give_back { swap(edit own_loan, edit foreign_loan) }
   {
     match call {

@@ -71,7 +71,7 @@ shared port Words = Cache { lend_word, give_back, bytes_after_compaction }
 
 // Lends five bytes out of twelve, which the cache keeps too.
 fn Cache.lend_word(edit self) -> Loan {
-  var word = @pool.copy_in("a gray heron")
+  var word = @pool.copy_in("a gray heron") catch _ { panic("there's no ceiling") }
   @pool.trim(edit word, 7, 12) catch _ { panic("the range fits") }
   @pool.lend(word)
 }
