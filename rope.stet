@@ -258,6 +258,8 @@ internal fn Rope.write(edit self, edit buffers: Buffers, at: Size, bytes: [u8]) 
   claim @is_valid(buffers) and buffers.exchanged(old buffers, had, @pieces())
   claim size_of(@pieces()) == size_of(had)
   claim buffers.string(@pieces()) == overwritten(whole, at, bytes)
+  claim buffers.bytes_held
+    == old buffers.bytes_held + copied_by_write(old buffers, had, at, bytes.size, [])
   claim buffers.bytes_held <= old buffers.bytes_held + bytes.size + 2 * (block_size - 1)
   claim if bytes.is_empty() { buffers.only_freed_since(old buffers) }
   claim terminates
@@ -304,6 +306,37 @@ internal fn Rope.write(edit self, edit buffers: Buffers, at: Size, bytes: [u8]) 
   }
 }
 
+// How many bytes a write of this size would copy, and so add to the memory held.
+internal fn Rope.write_need(self, buffers: Buffers, at: Size, size: Size) -> Size {
+  proved require @is_valid(buffers) and at + size <= size_of(@pieces())
+
+  claim result == copied_by_write(buffers, @pieces(), at, size, [])
+
+  // A piece that's copied whole leaves its buffer, and then a later one may have that to itself.
+  var departures = Map<BufferId, Int>(), need = 0, left = size
+  var (index, offset) = @locate(at)
+  while left > 0 {
+    piece = @piece(index)
+    written = min(piece.size - offset, left)
+    left -= written
+    if buffers.references(piece.buffer) - (departures.get(piece.buffer) else 0) > 1 {
+      (start, end) = blocks_touched(piece, offset, written)
+      need += end - start
+      if left > 0 and start == 0 { departures.increment(piece.buffer) }
+    }
+
+    index += 1
+    offset = 0
+  }
+
+  need
+}
+
+// The start and end in a piece of the blocks that hold `size` of its bytes, from `offset` on.
+fn blocks_touched(piece: Piece, offset: Size, size: Size) -> (Size, Size) {
+  (offset - offset % block_size, min((offset + size).round_up(block_size), piece.size))
+}
+
 // Moves the blocks that hold `size` bytes of a piece, from `offset` on, to a buffer of their own,
 // and leaves the rest of it where it is. Returns the new index and offset of those bytes.
 fn Rope.copy_blocks(
@@ -329,8 +362,7 @@ fn Rope.copy_blocks(
     <= @pieces()[result.0].size - (result.1 + size)
     <= min(block_size - 1, had[index].size - (offset + size))
 
-  start = offset - offset % block_size
-  end = (offset + size).round_up(block_size)
+  (start, end) = blocks_touched(@piece(index), offset, size)
   if end < @piece(index).size { @cut_piece(edit buffers, index, end) }
   if start > 0 { @cut_piece(edit buffers, index, start) }
   blocks = index + Int(start > 0)
@@ -580,6 +612,34 @@ spec fn Rope.has_the_string_of(self, buffers: Buffers, was: Rope, before: Buffer
     and buffers.exchanged(before, was.pieces(), @pieces())
     and size_of(@pieces()) == size_of(was.pieces())
     and buffers.string(@pieces()) == before.string(was.pieces())
+}
+
+// How many bytes a write copies, as it goes through these pieces from front to back. `departed` has
+// the buffer of each earlier piece that it has copied whole, since that reference is gone.
+internal spec fn copied_by_write(
+  buffers: Buffers,
+  pieces: [Piece],
+  at: Int,
+  size: Int,
+  departed: [BufferId],
+) -> Int {
+  claim result >= 0
+
+  if pieces.is_empty() or size <= 0 or at < 0 { return 0 }
+  (piece, later) = (pieces[0], pieces[1..])
+  if at >= piece.size {
+    return copied_by_write(buffers, later, at - piece.size, size, departed)
+  }
+
+  left = at + size - piece.size
+  if buffers.reference_count(piece.buffer) - departed.count_of(piece.buffer) <= 1 {
+    return copied_by_write(buffers, later, 0, left, departed)
+  }
+
+  start = at / block_size * block_size
+  end = min((at + size + block_size - 1) / block_size * block_size, piece.size)
+  now_departed = if start == 0 { departed + [piece.buffer] } else { departed }
+  end - start + copied_by_write(buffers, later, 0, left, now_departed)
 }
 
 // Whether the byte at a position is at this offset in the piece that has this index.

@@ -17,7 +17,10 @@ import ./plan {
   Candidate, are_distinct, choose, choose_to_free, frees_more, gain_ahead_of, gain_of,
   spent_ahead_of,
 }
-import ./rope { Rope, bystanders_are_unchanged, piece_in_string, same_string, size_of, string_size }
+import ./rope {
+  Rope, bystanders_are_unchanged, copied_by_write, piece_in_string, same_string, size_of,
+  string_size,
+}
 import ./sightings { Sighting, is_seen, pack, seen_below, sees_the_same, visible_size }
 import ./slots { Holder, Slots }
 import ./survey { Survey, is_sighting_of, is_survey_of, lists }
@@ -43,6 +46,9 @@ pub unique type Pool {
   // No piece reaches past the end of its buffer, or into one that has been freed.
   claim @slots.lie_within(@buffers)
 
+  // The memory held is never more than the ceiling.
+  claim if @ceiling is some(limit) { @buffers.bytes_held <= limit }
+
   // A lent buffer stays put until its loan is given back.
   claim every pub method except [give_back] {
     every loan: Loan { @keeps_loan(old self, loan) }
@@ -53,7 +59,9 @@ pub unique type Pool {
 
   // Only the caller changes the ceiling, and only making room changes its totals.
   claim every pub method except [set_ceiling, remove_ceiling] { @ceiling == old @ceiling }
-  claim every pub method except [adopt, copy_in, set_ceiling] { @room_made == old @room_made }
+  claim every pub method except [adopt, copy_in, write, set_ceiling] {
+    @room_made == old @room_made
+  }
 
 pub type Order = less | equal | greater
 
@@ -254,8 +262,18 @@ pub fn Pool.join(edit self, front: Handle, back: Handle) -> Handle {
 
 // Overwrites a string's bytes from `at` on. No other handle sees the change: where a piece's buffer
 // is shared, the blocks of 4,096 bytes that the write touches are first copied out of that piece.
-pub fn Pool.write(edit self, edit handle: Handle, at: Int, bytes: [u8]) fails OutOfRange {
-  claim fails == not 0 <= at <= old handle.size - bytes.size
+pub fn Pool.write(edit self, edit handle: Handle, at: Int, bytes: [u8]) fails OutOfRange | NoRoom {
+  spec is_in_range = 0 <= at <= old handle.size - bytes.size
+  spec need = (old self).need_of_write(old handle, at, bytes.size)
+  claim if not is_in_range {
+    fails OutOfRange
+  } else if (old self).has_room_for(need) {
+    succeeds
+  } else {
+    fails NoRoom
+  }
+
+  claim if fails NoRoom(refusal) { refusal.reports(old self, need, []) }
   claim if fails OutOfRange(range) { range.reports(at, at + bytes.size, old handle.size) }
   claim if fails { identical((self, handle), old (self, handle)) }
   claim if succeeds {
@@ -265,6 +283,9 @@ pub fn Pool.write(edit self, edit handle: Handle, at: Int, bytes: [u8]) fails Ou
   claim @keeps_all_but(old self, handle)
   claim @handles_gained(old self) == 0
 
+  // It needs just what it adds.
+  claim if succeeds { @added(old self, need) }
+
   // The cost in memory follows the size of the write, and not of the string or its pieces.
   claim @bytes_gained(old self) <= bytes.size + 8190
   claim if bytes.is_empty() { @copied_nothing(old self) }
@@ -272,8 +293,14 @@ pub fn Pool.write(edit self, edit handle: Handle, at: Int, bytes: [u8]) fails Ou
   check_range(handle, at, at.saturating_add(bytes.size))  // No string reaches the largest Int.
   slot = @slot_of(handle)
   proof slots_are_backed(self, slot, no_slot)
+  if @ceiling is not none {
+    @make_room(@slots.entries[slot].rope.write_need(@buffers, at, bytes.size))
+  }
+
+  spec ready = self
+  proof slots_are_backed(self, slot, no_slot)
   @slots.entries[slot].rope.write(edit @buffers, at, bytes)
-  proof others_are_unchanged(old self, @buffers, slot, no_slot, @slots.pieces(slot))
+  proof others_are_unchanged(ready, @buffers, slot, no_slot, @slots.pieces(slot))
 }
 
 // Orders two strings byte by byte. A string comes before any longer one that starts with it.

@@ -230,7 +230,9 @@ test "a write that's refused reports the range that it was asked for" {
   var word = pool.copy_in("heron")
   (start, end) = each((4, 6), (7, 9), (-1, 1), (Int.max_value() - 1, Int.max_value()))
   expect pool.write(edit word, start, "xy") fails OutOfRange { .. }
-  pool.write(edit word, start, "xy") catch e { expect e == OutOfRange { start, end, size: 5 } }
+  pool.write(edit word, start, "xy") catch OutOfRange(e) {
+    expect e == OutOfRange { start, end, size: 5 }
+  }
 }
 
 fn Loan.text(self) -> Text { concat(@chunks()).utf8_lossy() }

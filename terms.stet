@@ -175,6 +175,11 @@ spec fn NoRoom.reports(self, pool: Pool, need: Int, buffer: [u8]) -> Bool {
     and @room == limit - pool.floor()
 }
 
+// How many bytes a write would copy.
+spec fn Pool.need_of_write(self, handle: Handle, at: Int, size: Int) -> Int {
+  copied_by_write(@buffers, @slots.pieces(handle.slot), at, size, [])
+}
+
 // Whether a call added just this many bytes, and made room for them only if they didn't fit.
 spec fn Pool.added(self, before: Pool, need: Int) -> Bool {
   @bytes_gained(before) == need - @freed_for_room(before)

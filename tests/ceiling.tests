@@ -1,6 +1,6 @@
 // Checks what a pool does at its ceiling: when it makes room, how much, and when it refuses.
 import sim
-import slices { BelowFloor, Handle, NoRoom, Pool, RoomMade }
+import slices { BelowFloor, Handle, NoRoom, OutOfRange, Pool, RoomMade }
 
 // No two bytes are the same if they're close together.
 fn pattern(size: Size) -> List<u8> { List.filled_by(size, at => u8(at % 251)) }
@@ -163,4 +163,68 @@ test "a ceiling of zero admits only empty strings" {
   expect pool.copy_in("").size == 0
   expect pool.copy_in("x") fails NoRoom { need: 1, room: 0, .. }
   expect pool.handle_count() == 1
+}
+
+fn chunk_sizes(pool: Pool, handle: Handle) -> List<Int> {
+  pool.chunks(handle).map(chunk => chunk.size)
+}
+
+test "a write needs the blocks that it copies, and none once it's in place" {
+  var pool = Pool.new()
+  pool.set_ceiling(24_096)
+  body = pool.adopt(pattern(20_000))
+  var share = pool.share(body)
+  expect pool.write(edit share, 8191, "xy") fails NoRoom { need: 8192, room: 4096, .. }
+  expect pool.equals_bytes(share, pattern(20_000)) and chunk_sizes(pool, share) == [20_000]
+  expect pool.write(edit share, 19_999, "xy") fails OutOfRange { .. }
+
+  pool.write(edit share, 8191, "x")
+  expect pool.bytes_held() == 24_096 and pool.room() == 0
+  expect sim.bytes_allocated(() => pool.write(edit share, 5000, "z")) == 0
+  expect pool.get(share, 8191) == 'x' and pool.get(share, 5000) == 'z'
+
+  pool.write(edit share, 100, "")
+  expect pool.write(edit share, 19_999, "xy") fails OutOfRange { .. }
+}
+
+test "a write doesn't need to copy a piece that it has just left alone in its buffer" {
+  var pool = Pool.new()
+  pool.set_ceiling(199)
+  half = pool.adopt(pattern(100))
+  var twice = pool.join(half, half)
+  pool.release(half)
+  expect pool.write(edit twice, 99, "xy") fails NoRoom { need: 100, room: 99, .. }
+
+  pool.set_ceiling(200)
+  pool.write(edit twice, 99, "xy")
+  expect pool.bytes_held() == 200
+}
+
+test "a write does need to if it leaves some of the earlier piece there" {
+  var pool = Pool.new()
+  pool.set_ceiling(5000)
+  half = pool.adopt(pattern(5000))
+  var twice = pool.join(half, half)
+  pool.release(half)
+  expect pool.write(edit twice, 4999, "xy") fails NoRoom { need: 5000, room: 0, .. }
+}
+
+test "a write can make its room in the buffer that it copies from" {
+  var pool = Pool.new()
+  pool.set_ceiling(20_000)
+  var part = pool.adopt(pattern(20_000))
+  pool.trim(edit part, 5000, 15_000)
+  var share = pool.share(part)
+  pool.write(edit share, 5000, [255])
+  expect chunk_sizes(pool, share) == [4096, 4096, 1808] and pool.get(share, 5000) == 255
+  expect pool.equals_bytes(part, pattern(20_000)[5000..15_000])
+  expect pool.bytes_held() == 14_096 and pool.room_made() == totals(1, 10_000, 10_000)
+}
+
+test "the bytes that a write is about to replace don't count as room" {
+  var pool = Pool.new()
+  pool.set_ceiling(100)
+  var front = pool.adopt(pattern(100))
+  _ = pool.split_off(edit front, 60)
+  expect pool.write(edit front, 0, "x") fails NoRoom { need: 60, room: 0, .. }
 }
