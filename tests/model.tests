@@ -1,6 +1,6 @@
 // Runs the same steps on a Pool and on plain lists, and checks every rule after each step.
 import random
-import slices { BufferUsage, Handle, Loan, Order, Pool, Savings }
+import slices { BufferUsage, Handle, Loan, NoRoom, Order, Pool, RoomMade, Savings }
 
 // A Pick chooses a string, a loan or a position, modulo how many there are.
 type Pick = u16
@@ -20,6 +20,8 @@ type Step =
   | lend(Pick)
   | give_back(Pick)
   | compact(Pick)
+  | set_ceiling(Pick)
+  | remove_ceiling
 
 // A byte of the model knows where NOTES.md says that it lies, so the model can work out each
 // buffer's usage without asking the pool.
@@ -34,6 +36,8 @@ type World {
   lent_strings: List<List<Cell>> = [],
   // Every buffer that there has been. The model never reuses a number.
   buffer_sizes: List<Size> = [],
+  ceiling: Size? = none,
+  room_made: RoomMade = RoomMade {},
 }
 
 fn values(cells: [Cell]) -> List<u8> { cells.map(cell => cell.value) }
@@ -70,17 +74,24 @@ fn World.add(edit self, take handle: Handle, take cells: List<Cell>) {
 
 fn World.adopt(edit self, size: Int) {
   buffer = @buffer_sizes.size
-  @buffer_sizes.push(size)
   cells = List.filled_by(size, offset => {
     Cell { value: u8.wrap(offset + buffer / 3), buffer, offset, starts_piece: offset == 0 }
   })
 
-  handle = @pool.adopt(values(cells))
+  usage = @usage()
+  handle = @pool.adopt(values(cells)) catch refusal {
+    @check_refusal(refusal, size)
+    expect refusal.buffer == values(cells)
+    return
+  }
+
+  for moved in @moves_for(size, usage) { @pack_for_room(moved) }
+  @buffer_sizes.push(size)
   @add(take handle, cells)
 }
 
 fn World.step(edit self, edit loans: List<Loan>, step: Step) {
-  if @handles.is_empty() { @adopt(16) }
+  if @handles.is_empty() { @adopt(min(16, @room() else 16)) }
   match step {
     :adopt(size) => @adopt(Int(size) % (40 * @scale))
     :release(pick) => {
@@ -135,9 +146,7 @@ fn World.step(edit self, edit loans: List<Loan>, step: Step) {
     :write(pick, a, b) => {
       i = @which(pick)
       (start, end) = range_in(@strings[i].size, a, b)
-      for edit cell in @strings[i][start..end] { cell.value = cell.value +% 101 }
-      @pool.write(edit @handles[i], start, values(@strings[i][start..end]))
-      if start < end { @copy_shared_blocks(i, start, end) }
+      @write(i, start, end)
     }
     :lend(pick) => {
       i = @which(pick)
@@ -150,7 +159,38 @@ fn World.step(edit self, edit loans: List<Loan>, step: Step) {
       @lent_strings.remove(i)
     }
     :compact(allowance) => @compact(Int(allowance) % (64 * @scale))
+
+    // A ceiling only matters if it's near, so it goes from just below the floor to above what's
+    // held.
+    :set_ceiling(pick) => {
+      usage = @usage()
+      choices = held_by(usage) - floor_of(usage) + 40 * @scale
+      @set_ceiling(max(floor_of(usage) - 2 + Int(pick) % choices, 0))
+    }
+    :remove_ceiling => {
+      @pool.remove_ceiling()
+      @ceiling = none
+    }
   }
+}
+
+// The model finds a write's need by making its copies, and then taking them back.
+fn World.write(edit self, i: Int, start: Int, end: Int) {
+  (usage, cells, sizes) = (@usage(), @strings[i], @buffer_sizes)
+  if start < end { @copy_shared_blocks(i, start, end) }
+  need = @buffer_sizes[sizes.size..].sum()
+  bytes = cells[start..end].map(cell => cell.value +% 101)
+  @pool.write(edit @handles[i], start, bytes) catch NoRoom(refusal) {
+    (@strings[i], @buffer_sizes) = (cells, sizes)
+    @check_refusal(refusal, need)
+    return
+  }
+
+  moves = @moves_for(need, usage)
+  (@strings[i], @buffer_sizes) = (cells, sizes)
+  for buffer in moves { @pack_for_room(buffer) }
+  if start < end { @copy_shared_blocks(i, start, end) }
+  for at, byte in bytes { @strings[i][start + at].value = byte }
 }
 
 // Goes through the pieces in a range, and copies from each whose buffer has any other piece in it.
@@ -218,16 +258,10 @@ fn World.compact(edit self, allowance: Size) {
   expect savings.bytes_copied <= allowance and @pool.bytes_held() <= held
   expect savings.bytes_freed == held - @pool.bytes_held()
 
-  var expected = Savings {}, left = @usage()
-  left.retain((_, usage) => not usage.is_lent and usage.visible < usage.size)
+  var expected = Savings {}, left = worth_moving(@usage())
   loop {
     left.retain((_, usage) => expected.bytes_copied + usage.visible <= allowance)
-    best = left.values().max_by(b => (F64(b.size) / F64(b.visible), b.size)) else break
-
-    // Nothing says which of two buffers goes first if they're just alike, so the pool may choose.
-    alike = left.keys().filter(buffer => left[buffer] == best)
-    buffer = alike[1..].first_where(other => @size_in_pool(other) < best.size) else alike[0]
-    left.swap_remove(buffer)
+    (buffer, best) = @take_best(edit left) else break
     @pack(buffer)
     expected.buffers_compacted += 1
     expected.bytes_copied += best.visible
@@ -235,6 +269,71 @@ fn World.compact(edit self, allowance: Size) {
   }
 
   expect savings == expected
+}
+
+fn worth_moving(take buffers: Map<Int, BufferUsage>) -> Map<Int, BufferUsage> {
+  buffers.retain((_, usage) => not usage.is_lent and usage.visible < usage.size)
+  buffers
+}
+
+// Removes the buffer that's next in compaction's order, once the pool has made its moves.
+fn World.take_best(edit self, edit left: Map<Int, BufferUsage>) -> (Int, BufferUsage)? {
+  best = try left.values().max_by(b => (F64(b.size) / F64(b.visible), b.size))
+
+  // Nothing says which of two buffers goes first if they're just alike, so the pool may choose.
+  alike = left.keys().filter(buffer => left[buffer] == best)
+  buffer = alike[1..].first_where(other => @size_in_pool(other) < best.size) else alike[0]
+  left.swap_remove(buffer)
+  (buffer, best)
+}
+
+fn held_by(usage: Map<Int, BufferUsage>) -> Int { usage.values().sum(buffer => buffer.size) }
+
+fn floor_of(usage: Map<Int, BufferUsage>) -> Int {
+  usage.values().sum(buffer => if buffer.is_lent { buffer.size } else { buffer.visible })
+}
+
+fn World.room(self) -> Int? { @ceiling.map(ceiling => ceiling - floor_of(@usage())) }
+
+fn World.check_refusal(self, refusal: NoRoom, need: Size) {
+  expect refusal.need == need and refusal.room == @room() and need > refusal.room
+}
+
+fn World.set_ceiling(edit self, ceiling: Size) {
+  usage = @usage()
+  @pool.set_ceiling(ceiling) catch refusal {
+    expect refusal.floor == floor_of(usage) and ceiling < refusal.floor
+    return
+  }
+
+  @ceiling = ceiling
+  for buffer in @moves_for(0, usage) { @pack_for_room(buffer) }
+}
+
+// The buffers that should have been compacted for a call that went ahead, given their usage before.
+fn World.moves_for(edit self, need: Size, usage: Map<Int, BufferUsage>) -> List<Int> {
+  ceiling = @ceiling else return []
+  var held = held_by(usage), left = worth_moving(usage)
+  if held + need <= ceiling { return [] }
+
+  var moves = left.keys().filter(buffer => 2 * left[buffer].visible <= left[buffer].size)
+  held -= moves.sum(buffer => left[buffer].size - left[buffer].visible)
+  left.retain((buffer, _) => not moves.has(buffer))
+  while held + need > ceiling {
+    (buffer, best) = @take_best(edit left) else panic("the call should have been refused")
+    moves.push(buffer)
+    held -= best.size - best.visible
+  }
+
+  moves
+}
+
+fn World.pack_for_room(edit self, buffer: Int) {
+  size = @buffer_sizes[buffer]
+  @pack(buffer)
+  @room_made.buffers_compacted += 1
+  @room_made.bytes_copied += @buffer_sizes[buffer]
+  @room_made.bytes_freed += size - @buffer_sizes[buffer]
 }
 
 // Finds the real size of a buffer that isn't lent, by lending one of its bytes for a moment.
@@ -288,10 +387,14 @@ fn World.check(self, loans: [Loan]) {
   for i, loan in loans { expect concat(loan.chunks()) == values(@lent_strings[i]) }
   expect @pool.handle_count() == @handles.size + loans.size
 
-  usage = @usage().values()
-  expect in_order(@pool.usage()) == in_order(usage)
-  expect @pool.bytes_held() == usage.sum(buffer => buffer.size)
-  expect @pool.bytes_visible() == usage.sum(buffer => buffer.visible)
+  usage = @usage()
+  expect in_order(@pool.usage()) == in_order(usage.values())
+  expect @pool.bytes_held() == held_by(usage)
+  expect @pool.bytes_visible() == usage.values().sum(buffer => buffer.visible)
+
+  expect @pool.ceiling() == @ceiling and @pool.room_made() == @room_made
+  expect @pool.room() == @ceiling.map(ceiling => ceiling - floor_of(usage))
+  if @ceiling is some(ceiling) { expect @pool.bytes_held() <= ceiling }
 }
 
 // Takes no more steps once the strings and loans add up to more than `max_bytes`.
@@ -311,13 +414,29 @@ fn run(steps: [Step], max_bytes: Int = Int.max_value(), scale: Int = 1) {
 }
 
 // Each join can double a string, and the model goes through every byte after every step.
-test "a pool behaves like plain lists" (steps: List<Step>) { run(steps, max_bytes: 20_000) }
+test "a pool behaves like plain lists" (steps: List<Step>) {
+  run(steps.filter(step => step is not :set_ceiling(_)), max_bytes: 20_000)
+}
+
+test "a pool behaves like plain lists under a ceiling" (ceiling: Pick, steps: List<Step>) {
+  run([Step.set_ceiling(ceiling)] + steps, max_bytes: 20_000)
+}
+
+// Moves the ceiling before about one step in five, and now and then removes it.
+fn with_ceilings(steps: [Step], edit rng: random.Rng) -> List<Step> {
+  var mixed = List<Step>()
+  for step in steps {
+    if rng.below(5) == 0 { mixed.push(:set_ceiling(u16(rng.below(65_536)))) }
+    if rng.below(40) == 0 { mixed.push(:remove_ceiling) }
+    mixed.push(step)
+  }
+
+  mixed
+}
 
 // Generated lists are short and favor small numbers, so these runs are longer and evenly drawn.
-test "a pool behaves like plain lists over a long run" {
-  var rng = random.new(each(0..12))
-  may_write = each(false, true)
-  run(List.filled_by(250, _ => {
+fn long_run(edit rng: random.Rng, may_write: Bool) -> List<Step> {
+  List.filled_by(250, _ => {
     (a, b, c) = (u16(rng.below(256)), u16(rng.below(256)), u16(rng.below(256)))
     match rng.below(19) {
       0 | 1 => Step.adopt(a)
@@ -335,7 +454,18 @@ test "a pool behaves like plain lists over a long run" {
       17 if may_write => :write(a, b, c)
       else => :compare(a, b)
     }
-  }))
+  })
+}
+
+test "a pool behaves like plain lists over a long run" {
+  var rng = random.new(each(0..12))
+  run(long_run(edit rng, each(false, true)))
+}
+
+test "a pool behaves like plain lists over a long run under a ceiling" {
+  var rng = random.new(each(0..24))
+  steps = long_run(edit rng, true)
+  run(with_ceilings(steps, edit rng))
 }
 
 // A position that's at the edge or in the middle of a block, or a byte to either side.
@@ -344,8 +474,7 @@ fn near_an_edge(edit rng: random.Rng) -> Pick {
 }
 
 // The reads above are shorter than a block, so a write to one copies all of its piece.
-test "a pool behaves like plain lists when its pieces have several blocks" {
-  var rng = random.new(each(0..12))
+fn run_of_long_pieces(edit rng: random.Rng) -> List<Step> {
   steps = List.filled_by(80, _ => {
     (a, b, c) = (u16(rng.below(65_536)), near_an_edge(edit rng), near_an_edge(edit rng))
     match rng.below(16) {
@@ -363,5 +492,16 @@ test "a pool behaves like plain lists when its pieces have several blocks" {
     }
   })
 
-  run([Step.adopt(19_000), :share(0)] + steps, max_bytes: 150_000, scale: 500)
+  [Step.adopt(19_000), :share(0)] + steps
+}
+
+test "a pool behaves like plain lists when its pieces have several blocks" {
+  var rng = random.new(each(0..12))
+  run(run_of_long_pieces(edit rng), max_bytes: 150_000, scale: 500)
+}
+
+test "a pool behaves like plain lists when its pieces have several blocks, under a ceiling" {
+  var rng = random.new(each(0..12))
+  steps = run_of_long_pieces(edit rng)
+  run(with_ceilings(steps, edit rng), max_bytes: 60_000, scale: 500)
 }

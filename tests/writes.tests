@@ -1,6 +1,6 @@
 // Checks how much a write copies, in strings that are longer than a block.
 import sim
-import slices { Handle, OutOfRange, Pool, Savings }
+import slices { Handle, NoRoom, OutOfRange, Pool, Savings }
 
 const mebibyte = 1 << 20
 
@@ -152,4 +152,38 @@ test "a write costs little more than its size, and changes only its own bytes" (
   expect allocated <= bytes.size + 8190 + 2000  // The pool's tables may have to grow too.
   expect pool.to_list(string) == concat([before[..at], bytes, before[at + bytes.size..]])
   expect pool.equals_bytes(common, pattern(common.size))
+}
+
+// Makes a string whose pieces may be the only references to the read that they were cut from.
+fn lone_string_of(edit pool: Pool, parts: Parts) -> Handle {
+  common = pool.adopt(pattern(2 * longest_span))
+  string = string_of(edit pool, common, parts)
+  pool.release(common)
+  string
+}
+
+test "a write needs exactly what it adds to a pool with no ceiling" (
+  parts: Parts,
+  start: Span,
+  end: Span,
+) {
+  var free = Pool.new(), capped = Pool.new()
+  var twin = lone_string_of(edit free, parts), string = lone_string_of(edit capped, parts)
+  at = min(start.size(), string.size)
+  bytes = List.filled(max(string.size - at - end.size(), 0), u8(255))
+  (held, floor) = (free.bytes_held(), free.bytes_visible())
+  free.write(edit twin, at, bytes)
+  need = free.bytes_held() - held
+
+  if need > 0 {
+    before = capped.to_list(string)
+    capped.set_ceiling(floor + need - 1)
+    expect capped.write(edit string, at, bytes) fails NoRoom { .. }
+    expect capped.equals_bytes(string, before)
+  }
+
+  capped.set_ceiling(floor + need)
+  capped.write(edit string, at, bytes)
+  expect capped.bytes_held() == floor + need and capped.to_list(string) == free.to_list(twin)
+  expect chunk_sizes(capped, string) == chunk_sizes(free, twin)
 }
