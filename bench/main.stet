@@ -59,6 +59,11 @@ fn time_one_piece() {
     pool.bytes_held()
   })
 
+  time("copy in 5 bytes and release", 10 * million, () => {
+    for _ in 0..10 * million { pool.release(pool.copy_in("heron")) }
+    pool.handle_count()
+  })
+
   twin = pool.share(whole)
   time("compare 1 MB with its own share", 1000, () => {
     var equal = 0
@@ -112,12 +117,32 @@ fn time_a_write_to_each_block(mebibytes: Int) {
   }
 }
 
+fn time_a_ceiling(buffers: Int, buffer_size: Int) {
+  var pool = Pool.new()
+  _ = hoard(edit pool, buffers, buffer_size, 1)
+  var word = pool.copy_in(List.filled(2000, u8(1)))
+  pool.set_ceiling(pool.bytes_held())
+  Console.print("{buffers} buffers of {buffer_size} bytes, at the ceiling:")
+  time("  write 4 bytes in place", 10 * million, () => {
+    for n in 0..10 * million { pool.write(edit word, n % 1000, "abcd") }
+    pool.bytes_held()
+  })
+
+  time("  ask for the room", buffers, () => pool.room() else panic("there's a ceiling"))
+  time("  make room for a byte", buffers, () => {
+    _ = pool.copy_in("x")
+    pool.room_made().bytes_freed
+  })
+}
+
 fn main() {
   time_one_piece()
   time_a_million_pieces()
   time_compaction(8192, 65_536, 1)
   time_compaction(8, 64 << 20, 125_000)
   time_compaction(million, 512, 1)
+  time_a_ceiling(8192, 65_536)
+  time_a_ceiling(million, 512)
   time_a_write_to_each_block(64)
   time_a_write_to_each_block(1024)
 }
