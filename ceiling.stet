@@ -71,7 +71,7 @@ pub fn Pool.room_made(self) -> RoomMade {
 }
 
 // Sees to it that `need` more bytes fit under the ceiling. If they can't, it changes nothing.
-fn Pool.make_room(edit self, need: Size) fails NoRoom {
+inline fn Pool.make_room(edit self, need: Size) fails NoRoom {
   claim fails == not (old self).has_room_for(need)
   claim if fails NoRoom(refusal) { refusal.reports(old self, need, []) }
   claim if fails or (old self).fits(need) { identical(self, old self) }

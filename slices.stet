@@ -12,6 +12,7 @@ must only panic explicitly
 part ceiling, compaction, loans, terms, proofs/slices, proofs/compaction
 
 import clock { random_id }
+import hint
 import ./buffers { BufferId, Buffers, Piece, bytes_held_adds_up, overwritten, pieces_in }
 import ./plan {
   Candidate, are_distinct, choose, choose_to_free, frees_more, gain_ahead_of, gain_of,
@@ -97,12 +98,8 @@ pub fn Pool.adopt(edit self, take buffer: List<u8>) -> Handle fails NoRoom {
   claim @keeps_all(old self)
   claim @handles_gained(old self) == Int(succeeds)
 
-  size = buffer.size
-  @make_room(size) catch e { fail NoRoom { ..e, buffer: take buffer } }
-  spec ready = self
-  rope: Rope = if size == 0 { :empty } else { :single(@buffers.add(take buffer)) }
-  proof others_are_unchanged(ready, @buffers, no_slot, no_slot, rope.pieces())
-  Handle { pool_id: @id, slot: @slots.add(:handle, take rope), size }
+  @make_room(buffer.size) catch e { fail NoRoom { ..e, buffer: take buffer } }
+  @add_buffer(take buffer)
 }
 
 // Copies bytes into a new backing buffer of just their size.
@@ -118,7 +115,7 @@ pub fn Pool.copy_in(edit self, bytes: [u8]) -> Handle fails NoRoom {
   claim @handles_gained(old self) == Int(succeeds)
 
   @make_room(bytes.size)  // This comes first, so that no copy is made until there's room for it.
-  @adopt(copy bytes)
+  @add_buffer(copy bytes)
 }
 
 // Gives up a handle, and frees each buffer that nothing else refers to.
@@ -292,11 +289,7 @@ pub fn Pool.write(edit self, edit handle: Handle, at: Int, bytes: [u8]) fails Ou
 
   check_range(handle, at, at.saturating_add(bytes.size))  // No string reaches the largest Int.
   slot = @slot_of(handle)
-  proof slots_are_backed(self, slot, no_slot)
-  if @ceiling is not none {
-    @make_room(@slots.entries[slot].rope.write_need(@buffers, at, bytes.size))
-  }
-
+  if @ceiling is not none { @make_room(@write_need(slot, at, bytes.size)) }
   spec ready = self
   proof slots_are_backed(self, slot, no_slot)
   @slots.entries[slot].rope.write(edit @buffers, at, bytes)
@@ -442,6 +435,29 @@ pub fn Pool.handle_count(self) -> Size {
 
 fn check_range(handle: Handle, start: Int, end: Int) fails OutOfRange {
   if not 0 <= start <= end <= handle.size { fail OutOfRange { start, end, size: handle.size } }
+}
+
+fn Pool.add_buffer(edit self, take buffer: List<u8>) -> Handle {
+  proved require @fits(buffer.size)
+
+  claim @made(old self, result, old buffer) and @keeps_all(old self)
+  claim every loan: Loan { @keeps_loan(old self, loan) }
+  claim @handles_gained(old self) == 1 and @bytes_gained(old self) == result.size
+
+  size = buffer.size
+  rope: Rope = if size == 0 { :empty } else { :single(@buffers.add(take buffer)) }
+  proof others_are_unchanged(old self, @buffers, no_slot, no_slot, rope.pieces())
+  Handle { pool_id: @id, slot: @slots.add(:handle, take rope), size }
+}
+
+fn Pool.write_need(self, slot: Size, at: Size, size: Size) -> Size {
+  proved require slot < @slots.entries.size and at + size <= size_of(@slots.pieces(slot))
+
+  claim result == copied_by_write(@buffers, @slots.pieces(slot), at, size, [])
+
+  hint.no_inline()  // Otherwise it slows a write in a pool that has no ceiling.
+  proof slots_are_backed(self, slot, no_slot)
+  @slots.entries[slot].rope.write_need(@buffers, at, size)
 }
 
 fn Pool.share_part(edit self, handle: Handle, start: Size, size: Size) -> Handle {
