@@ -179,6 +179,7 @@ internal fn Buffers.release(edit self, id: BufferId) {
   claim @reference_count(id) == (old self).reference_count(id) - 1
   claim if @reference_count(id) > 0 { @content(id) == (old self).content(id) }
   claim @bytes_held <= old @bytes_held
+  claim if @reference_count(id) > 0 { @bytes_held == old @bytes_held }
   claim @differs_only_in(id, old self) and @has_the_loans_of(old self)
 
   edit buffer = @entries[Int(id)]
@@ -197,6 +198,9 @@ internal fn Buffers.unshare(edit self, piece: Piece) -> Piece {
   claim @holds(result) and result.size == piece.size and @reference_count(result.buffer) == 1
   claim @seen_by(result) == (old self).seen_by(piece) and @exchanged(old self, [piece], [result])
   claim @bytes_held <= old @bytes_held + piece.size
+  claim if (old self).reference_count(piece.buffer) > 1 {
+    @bytes_held == old @bytes_held + piece.size and (old self).reference_count(result.buffer) == 0
+  }
 
   private = copy @view(piece)
   moved = @add(take private)

@@ -40,6 +40,8 @@ pub fn Pool.set_ceiling(edit self, ceiling: Size) fails BelowFloor {
 
   claim if succeeds { @ceiling == ceiling }
   claim if ceiling >= (old self).bytes_held() { @room_made == old @room_made }
+  claim if succeeds and ceiling < (old self).bytes_held() { @made_room_in_order(old self, ceiling) }
+  claim @totals_count_the_moves(old self)
   claim @keeps_all(old self)
   claim @handles_gained(old self) == 0 and @bytes_gained(old self) == -@freed_for_room(old self)
 
@@ -77,8 +79,12 @@ inline fn Pool.make_room(edit self, need: Size) fails NoRoom {
   claim if fails or (old self).fits(need) { identical(self, old self) }
   claim if succeeds { @fits(need) }
   claim @keeps_all(old self) and every loan: Loan { @keeps_loan(old self, loan) }
-  claim @handles_gained(old self) == 0 and @ceiling == old @ceiling
+  claim @handles_gained(old self) == 0 and @ceiling == old @ceiling and @keeps_its_shape(old self)
   claim @bytes_gained(old self) == -@freed_for_room(old self) and @freed_for_room(old self) >= 0
+  claim @totals_count_the_moves(old self)
+  claim if succeeds and not (old self).fits(need) {
+    @ceiling is some(limit) and @made_room_in_order(old self, limit - need)
+  }
 
   ceiling = @ceiling else return
   @shrink_to(ceiling - need) catch e { fail NoRoom { need, room: ceiling - e.floor } }
@@ -91,36 +97,12 @@ fn Pool.shrink_to(edit self, limit: Int) fails BelowFloor {
   claim if fails or (old self).bytes_held() <= limit { identical(self, old self) }
   claim if succeeds { @bytes_held() <= limit }
   claim @keeps_all(old self) and every loan: Loan { @keeps_loan(old self, loan) }
-  claim @handles_gained(old self) == 0 and @ceiling == old @ceiling
-
-  // The totals count what was really moved and freed.
+  claim @handles_gained(old self) == 0 and @ceiling == old @ceiling and @keeps_its_shape(old self)
   claim @bytes_gained(old self) == -@freed_for_room(old self) and @freed_for_room(old self) >= 0
-  claim @room_made.bytes_copied - old @room_made.bytes_copied
-    == @total_for_moved(old self, id => (old self).visible_in(id))
-  claim @room_made.buffers_compacted - old @room_made.buffers_compacted
-    == @total_for_moved(old self, _ => 1)
+  claim @totals_count_the_moves(old self)
+  claim if succeeds and (old self).bytes_held() > limit { @made_room_in_order(old self, limit) }
 
-  // A buffer that's more than half visible is only moved if the better ones didn't free enough.
-  claim every id: BufferId {
-    if @moved(old self, id) {
-      (old self).is_worth_moving(id)
-        and @buffers.content(id).size == (old self).visible_in(id)
-        and ((old self).is_at_most_half_visible(id)
-          or (old self).bytes_held() - @freed_ahead_of(old self, id) > limit)
-    }
-  }
-
-  // A buffer is only passed over if it's more than half visible, and never for a worse one.
-  claim if succeeds and (old self).bytes_held() > limit {
-    every id: BufferId {
-      if (old self).is_worth_moving(id) and not @moved(old self, id) {
-        not (old self).is_at_most_half_visible(id) and every other: BufferId {
-          if @moved(old self, other) { not (old self).outranks(id, other) }
-        }
-      }
-    }
-  }
-
+  proof floor_is_within_held(self)
   if @bytes_held() <= limit { return }
   survey = Survey.new(@buffers, @slots)
   candidates = @candidates(survey)
@@ -129,13 +111,18 @@ fn Pool.shrink_to(edit self, limit: Int) fails BelowFloor {
   plan = choose_to_free(candidates, @bytes_held() - limit)
   savings = @carry_out(plan, survey)
   @room_made.add(savings)
+  proof totals_follow_the_plan(old self, self, plan)
+  proof room_follows_the_plan(old self, self, candidates, plan, (old self).bytes_held() - limit)
 }
 
 fn Pool.floor_from(self, candidates: [Candidate]) -> Size {
   proved require are_distinct(candidates) and @has_candidates(candidates)
 
-  claim result == @floor() and result == @bytes_held() - gain_of(candidates)
+  claim result == @floor()
+    and result <= @bytes_held()
+    and result == @bytes_held() - gain_of(candidates)
 
+  proof floor_leaves_out_the_waste(self, candidates)
   @bytes_held() - candidates.sum(candidate => candidate.gain)
 }
 

@@ -91,20 +91,23 @@ pub fn Pool.compact(edit self, allowance: Size) -> Savings {
 
 // Compacts each buffer in a plan.
 fn Pool.carry_out(edit self, plan: [Candidate], survey: Survey) -> Savings {
-  proved require are_distinct(plan) and every candidate in plan {
+  proved require are_distinct(plan) and every candidate in plan { @describes(candidate) }
+  proved require every candidate in plan {
     survey.has_group(candidate.id) and @is_ready(candidate, survey.group(candidate.id))
   }
 
   claim @keeps_all(old self) and every loan: Loan { @keeps_loan(old self, loan) }
   claim @handles_gained(old self) == 0 and @has_carried_out(old self, plan)
   claim @bytes_gained(old self) == -result.bytes_freed and result.bytes_freed == gain_of(plan)
-  claim result.buffers_compacted == plan.size
+  claim result.buffers_compacted == plan.size and @keeps_its_shape(old self)
   claim result.bytes_copied == plan.sum(chosen => chosen.cost)
 
+  proof plan_is_within_held(self, plan)
   held_before = @bytes_held()
   var savings = Savings {}, starts = List<Size>()
   for done, candidate in plan {
     invariant savings.bytes_copied == plan[..done].sum(chosen => chosen.cost)
+    invariant @keeps_its_shape(old self)
 
     // Each move keeps the promises by itself.
     invariant @keeps_all(old self) and every loan: Loan { @keeps_loan(old self, loan) }

@@ -69,11 +69,24 @@ internal fn choose_to_free(candidates: [Candidate], excess: Size) -> List<Candid
 
   var ranked = copy candidates
   ranked.sort_with(is_better)
-  var plan = List<Candidate>(), left = Int(excess)
-  for candidate in ranked {
-    if left <= 0 and candidate.cost > candidate.gain { break }
+  var plan = List<Candidate>(), left = excess
+  for done, candidate in ranked {
+    invariant plan == ranked[..done] and left == max(excess - gain_of(plan), 0)
+    invariant every chosen in plan {
+      chosen.cost <= chosen.gain or gain_ahead_of(chosen, plan) < excess
+    }
+
+    if left == 0 and candidate.cost > candidate.gain {
+      prove every later in ranked[done..] { later.cost > later.gain } by {
+        worse_is_fuller(candidate, later)
+      }
+
+      break
+    }
+
+    prove every chosen in plan { not outranks(candidate, chosen) }
     plan.push(candidate)
-    left -= candidate.gain
+    left = max(left - candidate.gain, 0)
   }
 
   plan
@@ -113,4 +126,8 @@ internal spec fn are_distinct(candidates: [Candidate]) -> Bool {
   every j in 0..candidates.size {
     every i in 0..j { candidates[i].id != candidates[j].id }
   }
+}
+
+proof fn worse_is_fuller(a: Candidate, b: Candidate) {
+  claim if a.cost > a.gain and not outranks(b, a) { b.cost > b.gain }
 }

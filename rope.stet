@@ -269,12 +269,14 @@ internal fn Rope.write(edit self, edit buffers: Buffers, at: Size, bytes: [u8]) 
 
   // Most strings are one piece, and a write in place then needs no search and no loop.
   if self is :single(piece) and not buffers.is_shared(piece.buffer) {
+    proof first_piece_is_written(buffers, had, at, bytes.size, [])
     buffers.write(piece, at, bytes)
     return
   }
 
   var rest = bytes
   var (index, offset) = @locate(at)
+  proof earlier_pieces_are_skipped(buffers, had, at, bytes.size, index, offset)
   while not rest.is_empty() {
     spec done = bytes.size - rest.size
 
@@ -287,8 +289,15 @@ internal fn Rope.write(edit self, edit buffers: Buffers, at: Size, bytes: [u8]) 
     // Only the first and the last block can have bytes that aren't written.
     invariant buffers.bytes_held - old buffers.bytes_held
       <= done + if rest.is_empty() { 2 * (block_size - 1) } else { block_size - 1 }
+
+    // What has been copied and what will be add up to the write's need.
+    invariant 0 <= index <= @pieces().size
+    invariant buffers.bytes_held
+        + copied_by_write(buffers, @pieces()[index..], offset, rest.size, [])
+      == old buffers.bytes_held + copied_by_write(old buffers, had, at, bytes.size, [])
     decreases rest.size
 
+    spec (found, ahead, first_offset) = (buffers, @pieces()[index..], offset)
     var piece = @piece(index)
     size = min(piece.size - offset, rest.size)
     if buffers.is_shared(piece.buffer) {
@@ -300,6 +309,15 @@ internal fn Rope.write(edit self, edit buffers: Buffers, at: Size, bytes: [u8]) 
     buffers.write(piece, offset, rest[..size])
     proof one_piece_written(before, buffers, pieces, index, piece, offset, rest[..size])
     proof writes_add_up(whole, at, bytes, bytes.size - rest.size, size)
+    proof copies_add_up(
+      found,
+      buffers,
+      ahead,
+      @pieces()[index + 1..],
+      first_offset,
+      size,
+      rest.size,
+    )
     rest = rest[size..]
     index += 1
     offset = 0
@@ -315,7 +333,20 @@ internal fn Rope.write_need(self, buffers: Buffers, at: Size, size: Size) -> Siz
   // A piece that's copied whole leaves its buffer, and then a later one may have that to itself.
   var departures = Map<BufferId, Int>(), need = 0, left = size
   var (index, offset) = @locate(at)
+  spec var departed: [BufferId] = []
+  proof earlier_pieces_are_skipped(buffers, @pieces(), at, size, index, offset)
   while left > 0 {
+    invariant 0 <= left <= size and 0 <= index <= @pieces().size
+    invariant if left > 0 { is_place(@pieces(), at + size - left, index, offset) }
+    invariant 0 <= need <= size_of(@pieces()[..index]) and departed.size <= index
+    invariant if left > 0 {
+      every id: BufferId { (departures.get(id) else 0) == departed.count_of(id) }
+    }
+
+    invariant need + copied_by_write(buffers, @pieces()[index..], offset, left, departed)
+      == copied_by_write(buffers, @pieces(), at, size, [])
+
+    proof first_piece_is_written(buffers, @pieces()[index..], offset, left, departed)
     piece = @piece(index)
     written = min(piece.size - offset, left)
     left -= written
@@ -323,6 +354,7 @@ internal fn Rope.write_need(self, buffers: Buffers, at: Size, size: Size) -> Siz
       (start, end) = blocks_touched(piece, offset, written)
       need += end - start
       if left > 0 and start == 0 { departures.increment(piece.buffer) }
+      spec departed = if start == 0 { departed + [piece.buffer] } else { departed }
     }
 
     index += 1
@@ -334,6 +366,10 @@ internal fn Rope.write_need(self, buffers: Buffers, at: Size, size: Size) -> Siz
 
 // The start and end in a piece of the blocks that hold `size` of its bytes, from `offset` on.
 fn blocks_touched(piece: Piece, offset: Size, size: Size) -> (Size, Size) {
+  proved require size > 0 and offset + size <= piece.size
+
+  claim result.0 == block_start(offset) and result.1 == block_end(piece, offset + size)
+
   (offset - offset % block_size, min((offset + size).round_up(block_size), piece.size))
 }
 
@@ -350,7 +386,10 @@ fn Rope.copy_blocks(
 
   proved require @is_valid(buffers) and index < had.size
   proved require size > 0 and offset + size <= had[index].size
+  proved require buffers.reference_count(had[index].buffer) > 1
 
+  claim has_copied_blocks(old buffers, buffers, had[index], offset, size)
+  claim if offset + size == had[index].size { @pieces()[result.0 + 1..] == had[index + 1..] }
   claim @has_the_string_of(buffers, old self, old buffers)
   claim is_place(@pieces(), size_of(had[..index]) + offset, result.0, result.1)
   claim buffers.reference_count(@pieces()[result.0].buffer) == 1
@@ -382,6 +421,12 @@ fn Rope.cut_piece(edit self, edit buffers: Buffers, index: Size, at: Size) {
   claim @has_the_string_of(buffers, old self, old buffers) and buffers.only_freed_since(old buffers)
   claim @pieces().size == had.size + 1 and @pieces()[..index] == had[..index]
   claim @pieces()[index].size == at and @pieces()[index + 1].size == had[index].size - at
+  claim @pieces()[index + 2..] == had[index + 1..] and buffers.bytes_held == old buffers.bytes_held
+  claim @pieces()[index].buffer == had[index].buffer
+    and @pieces()[index + 1].buffer == had[index].buffer
+  claim every id: BufferId {
+    buffers.reference_count(id) == (old buffers).reference_count(id) + Int(id == had[index].buffer)
+  }
 
   piece = @piece(index)
   (first, second) = (piece.part(0, at), piece.part(at, piece.size - at))
@@ -624,6 +669,7 @@ internal spec fn copied_by_write(
   departed: [BufferId],
 ) -> Int {
   claim result >= 0
+  claim if size <= 0 { result == 0 }
 
   if pieces.is_empty() or size <= 0 or at < 0 { return 0 }
   (piece, later) = (pieces[0], pieces[1..])
@@ -636,10 +682,21 @@ internal spec fn copied_by_write(
     return copied_by_write(buffers, later, 0, left, departed)
   }
 
-  start = at / block_size * block_size
-  end = min((at + size + block_size - 1) / block_size * block_size, piece.size)
+  (start, end) = (block_start(at), block_end(piece, at + size))
   now_departed = if start == 0 { departed + [piece.buffer] } else { departed }
   end - start + copied_by_write(buffers, later, 0, left, now_departed)
+}
+
+spec fn block_start(at: Int) -> Int { at / block_size * block_size }
+
+spec fn block_end(piece: Piece, end: Int) -> Int {
+  min(block_start(end + block_size - 1), piece.size)
+}
+
+// Whether two strings' pieces have the same sizes and buffers, wherever they start in those.
+internal spec fn have_the_same_shape(a: [Piece], b: [Piece]) -> Bool {
+  a.size == b.size
+    and every i in 0..a.size { a[i].buffer == b[i].buffer and a[i].size == b[i].size }
 }
 
 // Whether the byte at a position is at this offset in the piece that has this index.

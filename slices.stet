@@ -9,7 +9,7 @@ pub module
 // Callers pass positions and sizes that they read from a network, so no guard may rest on them.
 must only panic explicitly
 
-part ceiling, compaction, loans, terms, proofs/slices, proofs/compaction
+part ceiling, compaction, loans, terms, proofs/slices, proofs/ceiling, proofs/compaction
 
 import clock { random_id }
 import hint
@@ -19,8 +19,8 @@ import ./plan {
   spent_ahead_of,
 }
 import ./rope {
-  Rope, bystanders_are_unchanged, copied_by_write, piece_in_string, same_string, size_of,
-  string_size,
+  Rope, bystanders_are_unchanged, copied_by_write, have_the_same_shape, same_shape_copies_the_same,
+  piece_in_string, same_string, size_of, string_size,
 }
 import ./sightings { Sighting, is_seen, pack, seen_below, sees_the_same, visible_size }
 import ./slots { Holder, Slots }
@@ -291,6 +291,7 @@ pub fn Pool.write(edit self, edit handle: Handle, at: Int, bytes: [u8]) fails Ou
   slot = @slot_of(handle)
   if @ceiling is not none { @make_room(@write_need(slot, at, bytes.size)) }
   spec ready = self
+  proof need_outlasts_making_room(old self, self, slot, at, bytes.size)
   proof slots_are_backed(self, slot, no_slot)
   @slots.entries[slot].rope.write(edit @buffers, at, bytes)
   proof others_are_unchanged(ready, @buffers, slot, no_slot, @slots.pieces(slot))

@@ -180,6 +180,18 @@ spec fn Pool.need_of_write(self, handle: Handle, at: Int, size: Int) -> Int {
   copied_by_write(@buffers, @slots.pieces(handle.slot), at, size, [])
 }
 
+// Whether every string has the pieces that it had, though they may have moved within their buffers.
+spec fn Pool.keeps_its_shape(self, before: Pool) -> Bool {
+  (every id: BufferId {
+    @buffers.reference_count(id) == before.buffers.reference_count(id)
+  })
+    and @slots.entries.size == before.slots.entries.size
+    and every slot in 0..@slots.entries.size {
+      @slots.holder(slot) == before.slots.holder(slot)
+        and have_the_same_shape(before.slots.pieces(slot), @slots.pieces(slot))
+    }
+}
+
 // Whether a call added just this many bytes, and made room for them only if they didn't fit.
 spec fn Pool.added(self, before: Pool, need: Int) -> Bool {
   @bytes_gained(before) == need - @freed_for_room(before)
@@ -190,6 +202,32 @@ spec fn Pool.added(self, before: Pool, need: Int) -> Bool {
 // How many bytes making room has freed.
 spec fn Pool.freed_for_room(self, before: Pool) -> Int {
   @room_made.bytes_freed - before.room_made.bytes_freed
+}
+
+// Whether the totals have risen by the buffers that were moved, and by the bytes that those kept.
+spec fn Pool.totals_count_the_moves(self, before: Pool) -> Bool {
+  @room_made.buffers_compacted - before.room_made.buffers_compacted
+      == @total_for_moved(before, _ => 1)
+    and @room_made.bytes_copied - before.room_made.bytes_copied
+      == @total_for_moved(before, id => before.visible_in(id))
+}
+
+// Whether the right buffers were compacted, to bring the memory held down to `limit`. One that's at
+// most half visible always is. Another is only if the better ones didn't free enough, and is never
+// passed over for a worse one.
+spec fn Pool.made_room_in_order(self, before: Pool, limit: Int) -> Bool {
+  every id: BufferId {
+    if @moved(before, id) {
+      before.is_worth_moving(id)
+        and @buffers.content(id).size == before.visible_in(id)
+        and (before.is_at_most_half_visible(id)
+          or before.buffers.bytes_held - @freed_ahead_of(before, id) > limit)
+    } else if before.is_worth_moving(id) {
+      not before.is_at_most_half_visible(id) and every other: BufferId {
+        if @moved(before, other) { not before.outranks(id, other) }
+      }
+    }
+  }
 }
 
 spec fn Pool.is_at_most_half_visible(self, id: BufferId) -> Bool {
