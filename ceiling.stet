@@ -102,7 +102,6 @@ fn Pool.shrink_to(edit self, limit: Int) fails BelowFloor {
   claim @totals_count_the_moves(old self)
   claim if succeeds and (old self).bytes_held() > limit { @made_room_in_order(old self, limit) }
 
-  proof floor_is_within_held(self)
   if @bytes_held() <= limit { return }
   survey = Survey.new(@buffers, @slots)
   candidates = @candidates(survey)

@@ -269,7 +269,6 @@ internal fn Rope.write(edit self, edit buffers: Buffers, at: Size, bytes: [u8]) 
 
   // Most strings are one piece, and a write in place then needs no search and no loop.
   if self is :single(piece) and not buffers.is_shared(piece.buffer) {
-    proof first_piece_is_written(buffers, had, at, bytes.size, [])
     buffers.write(piece, at, bytes)
     return
   }

@@ -1,31 +1,14 @@
 // Lemmas for the claims in ceiling.stet.
 part of slices
 
-proof fn floor_is_within_held(pool: Pool) {
-  claim 0 <= pool.floor() <= pool.buffers.bytes_held
-
-  bytes_held_adds_up(pool.buffers)
-  sum_le(
-    range_list(0, pool.buffers.id_limit()),
-    n => if pool.slots.loans_of(BufferId(n)) > 0 {
-      pool.buffers.content(BufferId(n)).size
-    } else {
-      pool.visible_in(BufferId(n))
-    },
-    n => pool.buffers.content(BufferId(n)).size,
-  )
-}
-
 proof fn floor_leaves_out_the_waste(pool: Pool, candidates: [Candidate]) {
   require are_distinct(candidates), pool.has_candidates(candidates)
 
   claim pool.floor() == pool.buffers.bytes_held - gain_of(candidates) and pool.floor() >= 0
 
-  floor_is_within_held(pool)
   bytes_held_adds_up(pool.buffers)
   sum_by_ids(candidates, pool.buffers.id_limit(), id => pool.waste_in(id))
   prove gain_of(candidates) == candidates.sum(chosen => pool.waste_in(chosen.id))
-  prove every id: BufferId { names(candidates, id) == pool.is_worth_moving(id) }
   prove every n in 0..=pool.buffers.id_limit() {
     range_list(0, n).sum(i => if pool.slots.loans_of(BufferId(i)) > 0 {
       pool.buffers.content(BufferId(i)).size
@@ -116,7 +99,6 @@ proof fn room_follows_the_plan(
   } by {
     if candidates.first_where(candidate => candidate.id == id) is some(candidate) {
       prove not plan.has(candidate)
-      prove every chosen in plan { not before.outranks(id, chosen.id) }
     }
   }
 }

@@ -133,9 +133,7 @@ proof fn earlier_pieces_are_skipped(
   decreases index
 
   if size != 0 and index > 0 {
-    prove pieces[..index] == [pieces[0]] + pieces[1..][..index - 1]
     earlier_pieces_are_skipped(buffers, pieces[1..], at - pieces[0].size, size, index - 1, offset)
-    prove pieces[1..][index - 1..] == pieces[index..]
   }
 }
 
@@ -243,7 +241,6 @@ proof fn copies_add_up(
   claim after.bytes_held + copied_by_write(after, later, 0, size - written, [])
     == before.bytes_held + copied_by_write(before, pieces, at, size, [])
 
-  first_piece_is_written(before, pieces, at, size, [])
   if written < size {
     id = pieces[0].buffer
     departed: [BufferId] = if before.reference_count(id) > 1 and block_start(at) == 0 {
