@@ -1,6 +1,6 @@
 // Uses loans from tasks, as a server would.
 import sim
-import slices { Loan, Pool }
+import slices { Loan, NoRoom, Pool }
 import tasks
 
 const buffer_size = 100_000
@@ -105,4 +105,57 @@ test "a loan outlives a task that only borrowed it" with Words = Cache { pool: P
   expect tasks.isolated(() => send_with_a_bug(loan)) fails tasks.StopReport { .. }
   Words.give_back(loan)
   expect Words.bytes_after_compaction() == 5
+}
+
+// Holds a pool with a ceiling, which several connections read into.
+type Inbox { pool: Pool, refusals: Int = 0 }
+
+shared port Reads = Inbox { lend_id, give_back, state }
+
+// Keeps the first five bytes of a read, and lends them.
+fn Inbox.lend_id(edit self, take buffer: List<u8>) -> Loan fails NoRoom {
+  var id = @pool.adopt(buffer) catch refusal {
+    @refusals += 1
+    fail refusal
+  }
+
+  @pool.trim(edit id, 0, 5) catch _ { panic("the range fits") }
+  @pool.lend(id)
+}
+
+fn Inbox.give_back(edit self, take loan: Loan) { @pool.give_back(loan) }
+
+// The bytes held, the bytes visible and the refusals so far.
+fn Inbox.state(self) -> (Size, Size, Int) { (@pool.bytes_held(), @pool.bytes_visible(), @refusals) }
+
+fn inbox_of(ceiling: Size) -> Inbox {
+  var pool = Pool.new()
+  pool.set_ceiling(ceiling) catch _ { panic("the pool is empty") }
+  Inbox { pool }
+}
+
+// Offers a read until other tasks' loans have left room for it, and then sends its id.
+fn echo_id(id: Str) -> Text {
+  var buffer = copy id.pad_end(100).bytes
+  loop {
+    loan = Reads.lend_id(buffer) catch refusal {
+      buffer = take refusal.buffer
+      sim.sleep(500ms)
+      continue
+    }
+
+    sim.sleep(1s)  // A simulation starts tasks a little apart, and their loans have to overlap.
+    sent = send(loan)
+    (held, _, _) = Reads.state()
+    Reads.give_back(loan)
+    expect held <= 250
+    return sent
+  }
+}
+
+test "tasks that share a ceiling wait for each other's loans" with Reads = inbox_of(250) {
+  ids: List<Text> = ["heron", "egret", "stork", "crane", "snipe"]
+  simulate(only: [], () => { expect tasks.map(ids, id => echo_id(id)) == ids })
+  (held, visible, refusals) = Reads.state()
+  expect held <= 250 and visible == 25 and refusals > 0
 }
