@@ -62,6 +62,7 @@ None.
   below the memory held. Every buffer that isn't lent and is at most half visible is compacted, and
   then others in compaction's order until the call fits. There's no allowance.
 - A refused `adopt` hands its list back inside the failure, so a call that isn't refused is written
-  as it always was.
+  as it always was. The pool never copies it, but Stet does if that failure leaves a shared pool for
+  a request or an isolated task.
 - The totals of making room leave out `compact`, and outlast the ceiling. They're Ints and not
   Sizes, since a busy server could free 2^56 bytes in a year or two.

@@ -1,7 +1,7 @@
 # slices
 Reference-counted byte strings that split and join without copying, and a compactor that finds small
 survivors keeping large buffers alive. If you keep twenty bytes from each large read, it gets you
-the rest of the memory back.
+the rest of the memory back. Give it a ceiling, and it does that by itself.
 
 Add it to a Stet project with `stet add PATH/TO/slices local/slices`, and put `may use Random` below
 its entry in package.stet. Each pool draws one number, to tell its handles from another's. Then:
@@ -25,6 +25,58 @@ fn main() {
 demo/main.stet does this with 4,000 reads and a loan. Build it with
 `stet build demo/main.stet -o tmp/demo`, and run `tmp/demo`.
 
+## A ceiling
+After `pool.set_ceiling(16 << 20)`, the pool never holds more than 16 MiB when a call returns or
+fails. Its *floor* is what it would hold if every buffer that isn't lent were compacted, and its
+*room* is the ceiling less the floor.
+
+`adopt` and `copy_in` need their size, and `write` needs just what it copies. If that fits beside
+what's held, nothing is compacted. If not, but it's within the room, the pool makes room first.
+Otherwise the call fails with `NoRoom { need, room, buffer }`, and nothing changes. For `adopt`,
+`buffer` is your own list, so offer that one again. If you use the variable that you passed instead,
+Stet has to copy it for each call.
+
+```stet
+// Keeps the first 1,000 bytes of each read, for as many of the latest as there's room for.
+fn keep_headers(edit pool: Pool, reads: Int) -> Deque<Handle> {
+  var headers = Deque<Handle>()
+  for number in 0..reads {
+    var buffer = receive(number)
+    loop {
+      var header = pool.adopt(buffer) catch refusal {
+        // Give something up and offer the same list again, unless there's nothing left to give.
+        pool.release(headers.pop_front() else fail refusal)
+        buffer = take refusal.buffer
+        continue
+      }
+
+      pool.trim(edit header, 0, min(header.size, 1000))
+      headers.push_back(header)
+      break
+    }
+  }
+
+  headers
+}
+```
+
+To make room, the pool compacts every buffer that isn't lent and is at most half visible. If the
+call still doesn't fit, it goes on through the rest, best first, until it does. Lowering the ceiling
+makes room in the same way, and one below the floor fails with `BelowFloor { floor }`.
+
+- **A call that fits** doesn't go through the pool's other strings. A write goes through the pieces
+  that it writes to once more, to find its need.
+- **Making room** goes through every piece in the pool, sorts the buffers that have something to
+  free, and copies what's visible in those that it compacts. It has no allowance, so one call may
+  copy nearly as much as the ceiling.
+- **Being refused** copies no bytes, but goes through every piece in the pool, and so does `room()`.
+  So don't retry until you've released something or given a loan back.
+- **Leave plenty of room above the floor.** With room for only one read, every read pays for a pass
+  through the pool, and for two if it's refused first.
+- **The ceiling is on `bytes_held`.** It covers neither the pool's tables, nor the moment when a
+  buffer's old and new memory both exist. Nor does it cover the list of pieces that a pass makes, or
+  a list that you haven't yet adopted.
+
 ## Calls
 A `Pool` owns the buffers, and a `Handle` is one string in it, made of one or more *pieces* of
 buffers. `handle.size` is its length. Everything else is a method of the pool.
@@ -44,6 +96,9 @@ buffers. `handle.size` is its length. Everything else is a method of the pool.
 | `release(h)` | Gives up a handle. A buffer is freed with its last reference. |
 | `bytes_held()`, `bytes_visible()`, `usage()` | Measures the pool, or each buffer. Overlaps count once. |
 | `compact(allowance)` | Copies at most that many bytes out of the buffers that free the most per byte, and returns the `Savings`. |
+| `set_ceiling(bytes)`, `ceiling()`, `remove_ceiling()` | Sets, reads or removes the limit on `bytes_held`. A new pool has none. |
+| `room()` | Returns the most that a call may need without being refused, or none if there's no ceiling. |
+| `room_made()` | Returns running totals of the buffers that making room compacted, and the bytes that it copied and freed. They leave out `compact`, and outlast the ceiling. |
 
 - **Release every handle.** One that's only dropped keeps its bytes until the pool goes.
   `handle_count()` shows such a leak.
@@ -58,14 +113,14 @@ buffers. `handle.size` is its length. Everything else is a method of the pool.
   free them once nothing sees them.
 - **In a server, keep the pool in a shared value that `main` holds.** In a pool that a request or an
   isolated task makes for itself, a buffer is copied whole by its first loan, and again by a write
-  after that. NOTES.md says why. With a shared pool, Stet instead copies a request's list once, on
-  its way to `adopt`.
+  after that. NOTES.md says why. With a shared pool, Stet instead copies a request's list on its
+  way to `adopt`, and again if a refusal carries it back to the request.
 - **Let a task that may be stopped only borrow a handle or a loan.** There's no release by id. If a
   panic or a limit stops the task that owns one, a shared pool never gets it back, and a lent buffer
   is never compacted. So lend before `tasks.isolated`, and give back after it.
 - **Don't give two pools a `Random` with the same seed.** `Pool.new` takes no id, so they'd draw the
   same one, and may mistake each other's handles.
-- A range outside a string fails with `OutOfRange`.
+- A range outside a string fails with `OutOfRange`, however full the pool is.
 
 ## Speed
 Cutting and joining take time for each piece that they share, move or drop, and none for each byte.
@@ -96,8 +151,13 @@ then, and not after each read. bench/main.stet gave these times on one core:
 | Compact 512 MiB in 8,192 buffers, with a survivor in each | 10 ms |
 | Compact 512 MiB in 8 buffers, with a million survivors | 120 ms |
 | Compact a million buffers of about 512 bytes | 250 ms |
+| Write four bytes in place, under a ceiling | 20 ns |
+| Ask for the room, among 8,192 buffers or a million | 0.3 ms or 45 ms |
+| Make room in those 8,192 buffers, or that million | 7 ms or 550 ms |
 
 In a release build, compacting those 8,192 reads took the process from 518 MiB resident to 28 MiB.
+Keeping 20 bytes from each of 20,000 reads of 64 KiB, under a ceiling of 16 MiB, takes under a
+second and peaks at 21 MiB resident.
 
 ## How far you can trust it
 **Proved** of the public calls, for any pool and any arguments, when the call returns or fails. The
@@ -109,14 +169,25 @@ claims are at the top of each call, and terms.stet defines their words.
   over if those that are at least as good left no room for it.
 - **A write** changes just the bytes that you asked it to, and alters no other handle or loan. It
   raises `bytes_held` by at most its own size plus 8,190, and an empty one makes no buffer.
-- **Nothing else raises `bytes_held`,** except that `adopt` and `copy_in` add just their size.
+- **Nothing else raises `bytes_held`,** except that `adopt` and `copy_in` add just their size, less
+  what making room freed.
+- **`bytes_held` is never more than the ceiling,** and only you change the ceiling.
+- **A call fails with `NoRoom`** just when its need is more than the room, and then nothing changes.
+  The failure has that need and room, and the bytes that `adopt` was given. A write's need is just
+  what it adds when it goes ahead. A ceiling is refused just when it's below the floor. `room` is
+  the ceiling less the floor, and no allowance takes `compact` below the floor.
+- **Making room** happens only when a call doesn't fit, changes no handle's bytes, and moves no lent
+  buffer. The total of bytes freed is right, and no other call changes the totals.
+- **Room is made in order:** every buffer that isn't lent and is at most half visible, and another
+  only if the better ones didn't free enough. The other two totals count just those. This is proved
+  of `set_ceiling`, and of the step that makes room for `adopt`, `copy_in` and `write`.
 - **A lent buffer stays put.** A loan reads the bytes that its handle had. Until it's given back, no
   call frees, compacts or overwrites a buffer that it reads.
 - **Cutting and joining** give the bytes that plain strings would, alter no other handle, and make
   or change no buffer. Adopting, releasing and lending alter no other handle either.
 - **Reading, searching and comparing** give the answers that plain strings would.
-- **A range** fails just when it's outside its string, and then nothing changes. The failure has
-  the range that you asked for.
+- **A range** fails with `OutOfRange` just when it's outside its string, and then nothing changes.
+  The failure has the range that you asked for.
 - **`handle_count`** is the number of handles and loans that are out, and no call leaves a hidden
   one behind.
 - **A buffer's count of references** is the number of pieces in it, and a buffer that nothing sees
@@ -135,6 +206,9 @@ be whatever has a slot in the pool's table, and rely on the compiler to stop two
 - That a write copies just the blocks that it touches, and none of a piece that has its buffer to
   itself. Also what it allocates (tests/writes.tests), and that many small writes are quick
   (test/many_writes.stet).
+- That a refused `adopt` hands back your list itself, and that a refusal copies nothing
+  (tests/ceiling.tests and tests/read_loop.tests). Also that reading under a ceiling is quick, and
+  that a call which fits doesn't go through the other strings (test/under_a_ceiling.stet).
 - That a join merges pieces which are adjacent.
 - What splitting, appending and compacting allocate, and that a string which gets shorter gives back
   the room for its pieces (tests/costs.tests). The pool's own count of that room is proved to stay
@@ -145,7 +219,8 @@ be whatever has a slot in the pool's table, and rely on the compiler to stop two
 **Checked at run time,** with a panic:
 - A handle or a loan is used only with its own pool (tests/other_pool.tests tries every call).
   The check can miss if you give two pools a `Random` with the same seed (NOTES.md).
-- An allowance is a `Size`, from 0 to 2^56. Use `Size.of` on one that comes from outside.
+- An allowance or a ceiling is a `Size`, from 0 to 2^56. Use `Size.of` on one that comes from
+  outside.
 - Neither a string nor a pool has more than 2^56 bytes or pieces, and no counter overflows.
 
 **Refused by the compiler** (test/misuse.sh): copying a handle, using one after its release,

@@ -19,8 +19,8 @@ import ./plan {
   spent_ahead_of,
 }
 import ./rope {
-  Rope, bystanders_are_unchanged, copied_by_write, have_the_same_shape, same_shape_copies_the_same,
-  piece_in_string, same_string, size_of, string_size,
+  Rope, bystanders_are_unchanged, copied_by_write, have_the_same_shape, piece_in_string,
+  same_shape_copies_the_same, same_string, size_of, string_size,
 }
 import ./sightings { Sighting, is_seen, pack, seen_below, sees_the_same, visible_size }
 import ./slots { Holder, Slots }
@@ -259,6 +259,7 @@ pub fn Pool.join(edit self, front: Handle, back: Handle) -> Handle {
 
 // Overwrites a string's bytes from `at` on. No other handle sees the change: where a piece's buffer
 // is shared, the blocks of 4,096 bytes that the write touches are first copied out of that piece.
+// Under a ceiling, it needs room for just those copies.
 pub fn Pool.write(edit self, edit handle: Handle, at: Int, bytes: [u8]) fails OutOfRange | NoRoom {
   spec is_in_range = 0 <= at <= old handle.size - bytes.size
   spec need = (old self).need_of_write(old handle, at, bytes.size)
