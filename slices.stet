@@ -12,7 +12,6 @@ must only panic explicitly
 part ceiling, compaction, loans, terms, proofs/slices, proofs/ceiling, proofs/compaction
 
 import clock { random_id }
-import hint
 import ./buffers { BufferId, Buffers, Piece, bytes_held_adds_up, overwritten, pieces_in }
 import ./plan {
   Candidate, are_distinct, choose, choose_to_free, frees_more, gain_ahead_of, gain_of,
@@ -290,7 +289,11 @@ pub fn Pool.write(edit self, edit handle: Handle, at: Int, bytes: [u8]) fails Ou
 
   check_range(handle, at, at.saturating_add(bytes.size))  // No string reaches the largest Int.
   slot = @slot_of(handle)
-  if @ceiling is not none { @make_room(@write_need(slot, at, bytes.size)) }
+  if @ceiling is not none {
+    proof slots_are_backed(self, slot, no_slot)
+    @make_room(@slots.entries[slot].rope.write_need(@buffers, at, bytes.size))
+  }
+
   spec ready = self
   proof need_outlasts_making_room(old self, self, slot, at, bytes.size)
   proof slots_are_backed(self, slot, no_slot)
@@ -450,16 +453,6 @@ fn Pool.add_buffer(edit self, take buffer: List<u8>) -> Handle {
   rope: Rope = if size == 0 { :empty } else { :single(@buffers.add(take buffer)) }
   proof others_are_unchanged(old self, @buffers, no_slot, no_slot, rope.pieces())
   Handle { pool_id: @id, slot: @slots.add(:handle, take rope), size }
-}
-
-fn Pool.write_need(self, slot: Size, at: Size, size: Size) -> Size {
-  proved require slot < @slots.entries.size and at + size <= size_of(@slots.pieces(slot))
-
-  claim result == copied_by_write(@buffers, @slots.pieces(slot), at, size, [])
-
-  hint.no_inline()  // Otherwise it slows a write in a pool that has no ceiling.
-  proof slots_are_backed(self, slot, no_slot)
-  @slots.entries[slot].rope.write_need(@buffers, at, size)
 }
 
 fn Pool.share_part(edit self, handle: Handle, start: Size, size: Size) -> Handle {
