@@ -1,7 +1,11 @@
 # Notes
 
 ## Open questions
-None.
+- Should the buffers that gathering is about to free count as room? Its ticket doesn't mention the
+  ceiling. For now they don't, just as for a write, and as when I gather by hand with `adopt`. So a
+  pool that holds only a string of two chunks and 15 bytes needs a ceiling of 30 to gather it,
+  though it holds 15 again afterward. If they did count, fewer calls would be refused, but the
+  process could take up to twice the ceiling while it copies.
 
 ## Rules that must always hold
 1. Compaction never changes the bytes that I see through any handle.
@@ -19,6 +23,8 @@ None.
 10. A call is refused for lack of room only if no compaction could have made it fit, and then
     nothing changes: no byte is written, and no buffer is moved.
 11. Making room never changes the bytes that a handle sees, and never moves a lent buffer.
+12. A string that has been gathered has the same bytes as before, in at most one chunk.
+13. Gathering never changes the bytes that another handle sees.
 
 ## Other rules
 - A call that fails with `OutOfRange` changes nothing. If a write's end is beyond the largest Int,
@@ -54,10 +60,15 @@ None.
 - While one buffer is being compacted, its old and new memory both exist. Rule 2 is about what's
   held once the call returns.
 - Lending any part of a buffer keeps all of that buffer in place.
+- Gathering copies a string of two or more chunks into one new buffer of just its size, even if they
+  all lay in one buffer, and lets go of the old ones. It leaves any other string as it is, however
+  little of its buffer that sees and whoever shares it, and answers zero.
+- A string can be gathered while it's lent. The loan keeps the old buffers, and its own chunks.
 - The floor is what the pool would hold if every buffer that isn't lent were compacted, and the room
   is the ceiling less the floor. A ceiling below the floor is refused, and the old one stays.
-- `adopt` and `copy_in` need their size, and a write needs just what it copies. The bytes that it's
-  about to replace aren't room. A write's range is checked before its need.
+- `adopt` and `copy_in` need their size, and a write or a gather needs just what it copies. The
+  bytes that it's about to replace aren't room. A write's range is checked before its need. A
+  gather's answer leaves out what making room copied.
 - Room is made only when the memory held plus the need is over the ceiling, or a new ceiling is
   below the memory held. Every buffer that isn't lent and is at most half visible is compacted, and
   then others in compaction's order until the call fits. There's no allowance.
