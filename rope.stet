@@ -249,6 +249,14 @@ internal fn Rope.release(take self, edit buffers: Buffers) {
   }
 }
 
+// Lets go of every piece, and becomes the only piece of a new buffer.
+internal fn Rope.replace_with_buffer(edit self, edit buffers: Buffers, take bytes: List<u8>) {
+  proved require @is_valid(buffers) and bytes.size > 0
+
+  replace(edit self, :empty).release(edit buffers)
+  self = :single(buffers.add(take bytes))
+}
+
 internal fn Rope.write(edit self, edit buffers: Buffers, at: Size, bytes: [u8]) {
   spec had = (old self).pieces()
   spec whole = (old buffers).string(had)

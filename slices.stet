@@ -54,12 +54,12 @@ pub unique type Pool {
     every loan: Loan { @keeps_loan(old self, loan) }
   }
 
-  // Only a call that's given bytes may raise the memory held, and each of those says by how much.
-  claim every pub method except [adopt, copy_in, write] { @bytes_gained(old self) <= 0 }
+  // Only a call that makes a buffer may raise the memory held, and each of those says by how much.
+  claim every pub method except [adopt, copy_in, write, gather] { @bytes_gained(old self) <= 0 }
 
   // Only the caller changes the ceiling, and only making room changes its totals.
   claim every pub method except [set_ceiling, remove_ceiling] { @ceiling == old @ceiling }
-  claim every pub method except [adopt, copy_in, write, set_ceiling] {
+  claim every pub method except [adopt, copy_in, write, gather, set_ceiling] {
     @room_made == old @room_made
   }
 
@@ -299,6 +299,18 @@ pub fn Pool.write(edit self, edit handle: Handle, at: Int, bytes: [u8]) fails Ou
   proof slots_are_backed(self, slot, no_slot)
   @slots.entries[slot].rope.write(edit @buffers, at, bytes)
   proof others_are_unchanged(ready, @buffers, slot, no_slot, @slots.pieces(slot))
+}
+
+// Copies a string of two or more chunks into one new buffer of just its size, and leaves any other
+// as it is. Returns how many bytes it copied. Under a ceiling, it needs room for all of those, even
+// if its old buffers are then freed.
+pub fn Pool.gather(edit self, edit handle: Handle) -> Size fails NoRoom {
+  slot = @slot_of(handle)
+  if @slots.entries[slot].rope.piece_count() <= 1 { return 0 }
+  @make_room(handle.size)  // This comes first, so that no copy is made until there's room for it.
+  bytes = @to_list(handle)
+  @slots.entries[slot].rope.replace_with_buffer(edit @buffers, take bytes)
+  handle.size
 }
 
 // Orders two strings byte by byte. A string comes before any longer one that starts with it.

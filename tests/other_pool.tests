@@ -16,6 +16,7 @@ type Call =
   | join_front
   | join_back
   | write
+  | gather
   | compare_left
   | compare_right
   | equals_left
@@ -50,6 +51,7 @@ fn misuse(call: Call) {
       :join_front => _ = ours.join(foreign, own)
       :join_back => _ = ours.join(own, foreign)
       :write => ours.write(edit foreign, 0, "x")
+      :gather => _ = ours.gather(edit foreign)
       :compare_left => _ = ours.compare(foreign, empty)
       :compare_right => _ = ours.compare(empty, foreign)
       :equals_left => _ = ours.equals(foreign, empty)
