@@ -17,6 +17,7 @@ type Step =
   | join(Pick, Pick)
   | compare(Pick, Pick)
   | write(Pick, Pick, Pick)
+  | gather(Pick)
   | lend(Pick)
   | give_back(Pick)
   | compact(Pick)
@@ -148,6 +149,7 @@ fn World.step(edit self, edit loans: List<Loan>, step: Step) {
       (start, end) = range_in(@strings[i].size, a, b)
       @write(i, start, end)
     }
+    :gather(pick) => @gather(@which(pick))
     :lend(pick) => {
       i = @which(pick)
       loans.push(@pool.lend(@handles[i]))
@@ -227,6 +229,24 @@ fn move_blocks(edit piece: [Cell], start: Int, end: Int, buffer: Int) -> Size {
   }
 
   moved
+}
+
+fn World.gather(edit self, i: Int) {
+  usage = @usage()
+  need = if piece_sizes(@strings[i]).size >= 2 { @strings[i].size } else { 0 }
+  copied = @pool.gather(edit @handles[i]) catch refusal {
+    @check_refusal(refusal, need)
+    return
+  }
+
+  expect copied == need
+  if need == 0 { return }
+  for moved in @moves_for(need, usage) { @pack_for_room(moved) }
+  buffer = @buffer_sizes.size
+  @buffer_sizes.push(need)
+  for offset, edit cell in @strings[i] {
+    cell = Cell { ..cell, buffer, offset, starts_piece: offset == 0 }
+  }
 }
 
 fn World.compare(self, i: Int, j: Int) {
@@ -438,7 +458,7 @@ fn with_ceilings(steps: [Step], edit rng: random.Rng) -> List<Step> {
 fn long_run(edit rng: random.Rng, may_write: Bool) -> List<Step> {
   List.filled_by(250, _ => {
     (a, b, c) = (u16(rng.below(256)), u16(rng.below(256)), u16(rng.below(256)))
-    match rng.below(19) {
+    match rng.below(20) {
       0 | 1 => Step.adopt(a)
       2 | 3 | 4 => :release(a)
       5 => :share(a)
@@ -452,6 +472,7 @@ fn long_run(edit rng: random.Rng, may_write: Bool) -> List<Step> {
       14 | 15 => :give_back(a)
       16 => :compact(a)
       17 if may_write => :write(a, b, c)
+      18 => :gather(a)
       else => :compare(a, b)
     }
   })
@@ -477,7 +498,7 @@ fn near_an_edge(edit rng: random.Rng) -> Pick {
 fn run_of_long_pieces(edit rng: random.Rng) -> List<Step> {
   steps = List.filled_by(80, _ => {
     (a, b, c) = (u16(rng.below(65_536)), near_an_edge(edit rng), near_an_edge(edit rng))
-    match rng.below(16) {
+    match rng.below(17) {
       0 => Step.adopt(a)
       1 | 2 => :release(a)
       3 => :share(a)
@@ -488,6 +509,7 @@ fn run_of_long_pieces(edit rng: random.Rng) -> List<Step> {
       8 => :lend(a)
       9 => :give_back(a)
       10 => :compact(a)
+      11 => :gather(a)
       else => :write(a, b, c)
     }
   })
