@@ -117,6 +117,40 @@ fn time_a_write_to_each_block(mebibytes: Int) {
   }
 }
 
+fn gather_by_hand(edit pool: Pool, edit record: Handle) -> Size {
+  gathered = pool.adopt(pool.to_list(record))
+  pool.release(replace(edit record, gathered))
+  record.size
+}
+
+// Each time includes sharing the record and releasing it, so that there's another to gather.
+fn time_gathering(size: Int, read_size: Int, count: Int) {
+  var pool = Pool.new()
+  var record = pool.copy_in("")
+  while record.size < size {
+    pool.append(edit record, pool.adopt(List.filled(min(read_size, size - record.size), u8(1))))
+  }
+
+  Console.print("a record of {size} bytes, in reads of {read_size}:")
+  for is_by_hand in [false, true] {
+    time(if is_by_hand { "  copy out, adopt and release" } else { "  gather" }, count, () => {
+      var copied = 0
+      for _ in 0..count {
+        var share = pool.share(record)
+        copied += if is_by_hand {
+          gather_by_hand(edit pool, edit share)
+        } else {
+          pool.gather(edit share)
+        }
+
+        pool.release(share)
+      }
+
+      copied
+    })
+  }
+}
+
 fn time_a_ceiling(buffers: Int, buffer_size: Int) {
   var pool = Pool.new()
   _ = hoard(edit pool, buffers, buffer_size, 1)
@@ -138,6 +172,10 @@ fn time_a_ceiling(buffers: Int, buffer_size: Int) {
 fn main() {
   time_one_piece()
   time_a_million_pieces()
+  time_gathering(15, 15, 10 * million)
+  time_gathering(15, 8, 10 * million)
+  time_gathering(16_384, 1460, million)
+  time_gathering(million, 10, 100)
   time_compaction(8192, 65_536, 1)
   time_compaction(8, 64 << 20, 125_000)
   time_compaction(million, 512, 1)
