@@ -253,6 +253,13 @@ internal fn Rope.release(take self, edit buffers: Buffers) {
 internal fn Rope.replace_with_buffer(edit self, edit buffers: Buffers, take bytes: List<u8>) {
   proved require @is_valid(buffers) and bytes.size > 0
 
+  claim @is_valid(buffers) and buffers.exchanged(old buffers, (old self).pieces(), @pieces())
+  claim size_of(@pieces()) == old bytes.size and buffers.string(@pieces()) == old bytes
+  claim @pieces() is [piece]
+    and buffers.content(piece.buffer) == old bytes
+    and buffers.reference_count(piece.buffer) == 1
+  claim buffers.bytes_held <= old buffers.bytes_held + old bytes.size
+
   replace(edit self, :empty).release(edit buffers)
   self = :single(buffers.add(take bytes))
 }

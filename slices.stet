@@ -305,11 +305,30 @@ pub fn Pool.write(edit self, edit handle: Handle, at: Int, bytes: [u8]) fails Ou
 // as it is. Returns how many bytes it copied. Under a ceiling, it needs room for all of those, even
 // if its old buffers are then freed.
 pub fn Pool.gather(edit self, edit handle: Handle) -> Size fails NoRoom {
+  spec need = if (old self).chunk_count(old handle) >= 2 { old handle.size } else { 0 }
+  claim fails == not (old self).has_room_for(need)
+  claim if fails NoRoom(refusal) { refusal.reports(old self, need, []) }
+  claim if fails or need == 0 { identical((self, handle), old (self, handle)) }
+  claim if succeeds { result == need and @chunk_count(handle) <= 1 }
+  claim if succeeds and need > 0 { @has_a_buffer_to_itself(handle) }
+  claim @changed(old self, old handle, handle, (old self).bytes_of(old handle))
+  claim @keeps_all(old self)
+  claim @handles_gained(old self) == 0
+
+  // It adds no more than it needs, and only makes room if that doesn't fit.
+  claim @freed_for_room(old self) >= 0
+  claim @bytes_gained(old self) <= need - @freed_for_room(old self)
+  claim if (old self).fits(need) { @room_made == old @room_made }
+
   slot = @slot_of(handle)
+  proof slots_are_backed(self, slot, no_slot)
   if @slots.entries[slot].rope.piece_count() <= 1 { return 0 }
   @make_room(handle.size)  // This comes first, so that no copy is made until there's room for it.
+  spec ready = self
+  proof slots_are_backed(self, slot, no_slot)
   bytes = @to_list(handle)
   @slots.entries[slot].rope.replace_with_buffer(edit @buffers, take bytes)
+  proof others_are_unchanged(ready, @buffers, slot, no_slot, @slots.pieces(slot))
   handle.size
 }
 
@@ -416,6 +435,7 @@ pub fn Pool.chunks(self, handle: Handle) -> Chunks {
   from self
 
   claim result.bytes_left() == @bytes_of(handle) and @bytes_of(handle).size == handle.size
+  claim result.count_left() == @chunk_count(handle)
 
   slot = @slot_of(handle)
   proof slots_are_backed(self, slot, no_slot)
@@ -429,6 +449,7 @@ pub Chunks is Iterator {
   fn next(edit self) -> [u8]? {
     claim (old self).bytes_left() == (result else []) + @bytes_left()
     claim if result is some(chunk) { not chunk.is_empty() } else { @bytes_left().is_empty() }
+    claim @count_left() == (old self).count_left() - Int(result is not none) and @count_left() >= 0
 
     if @index == @rope.piece_count() { return none }
     @index += 1

@@ -19,6 +19,18 @@ pub spec fn Pool.bytes_of(self, handle: Handle) -> [u8] {
 // The bytes that are still to come.
 pub spec fn Chunks.bytes_left(self) -> [u8] { @buffers.string(@rope.pieces()[@index..]) }
 
+// How many chunks `chunks` gives for a handle, and how many of those are still to come.
+pub spec fn Pool.chunk_count(self, handle: Handle) -> Int { @slots.pieces(handle.slot).size }
+
+pub spec fn Chunks.count_left(self) -> Int { @rope.pieces().size - @index }
+
+// Whether a string is the whole of one buffer, which nothing else refers to.
+spec fn Pool.has_a_buffer_to_itself(self, handle: Handle) -> Bool {
+  @slots.pieces(handle.slot) is [piece]
+    and @buffers.content(piece.buffer).size == handle.size
+    and @buffers.reference_count(piece.buffer) == 1
+}
+
 spec fn order_of(a: [u8], b: [u8]) -> Order {
   if a == b { :equal } else if a.less(b) { :less } else { :greater }
 }
