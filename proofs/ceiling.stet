@@ -8,7 +8,6 @@ proof fn floor_leaves_out_the_waste(pool: Pool, candidates: [Candidate]) {
 
   bytes_held_adds_up(pool.buffers)
   sum_by_ids(candidates, pool.buffers.id_limit(), id => pool.waste_in(id))
-  prove gain_of(candidates) == candidates.sum(chosen => pool.waste_in(chosen.id))
   prove every n in 0..=pool.buffers.id_limit() {
     range_list(0, n).sum(i => if pool.slots.loans_of(BufferId(i)) > 0 {
       pool.buffers.content(BufferId(i)).size
