@@ -30,11 +30,12 @@ After `pool.set_ceiling(16 << 20)`, the pool never holds more than 16 MiB when a
 fails. Its *floor* is what it would hold if every buffer that isn't lent were compacted, and its
 *room* is the ceiling less the floor.
 
-`adopt` and `copy_in` need their size, and `write` needs just what it copies. If that fits beside
-what's held, nothing is compacted. If not, but it's within the room, the pool makes room first.
-Otherwise the call fails with `NoRoom { need, room, buffer }`, and nothing changes. For `adopt`,
-`buffer` is your own list, so offer that one again. If you use the variable that you passed instead,
-Stet has to copy it for each call.
+`adopt` and `copy_in` need their size, and `write` and `gather` need just what they copy. The
+buffers that `gather` is about to free don't count as room. If the need fits beside what's held,
+nothing is compacted. If not, but it's within the room, the pool makes room first. Otherwise the
+call fails with `NoRoom { need, room, buffer }`, and nothing changes. For `adopt`, `buffer` is your
+own list, so offer that one again. If you use the variable that you passed instead, Stet has to copy
+it for each call.
 
 ```stet
 // Keeps the first 1,000 bytes of each read, for as many of the latest as there's room for.
@@ -92,6 +93,7 @@ buffers. `handle.size` is its length. Everything else is a method of the pool.
 | `get(h, at)`, `find(h, byte)`, `chunks(h)` | Reads in place. |
 | `to_list(h)` | Copies a string out. |
 | `write(edit h, at, bytes)` | Overwrites bytes. Where a piece's buffer is shared, it first copies the blocks of 4,096 bytes that it touches. |
+| `gather(edit h)` | Copies a string of two or more chunks into one new buffer of just its size, and returns that size. It leaves any other string as it is, and returns 0. |
 | `lend(h)`, `give_back(loan)` | In between, `loan.chunks()` reads the buffers directly, while the pool is free to change. |
 | `release(h)` | Gives up a handle. A buffer is freed with its last reference. |
 | `bytes_held()`, `bytes_visible()`, `usage()` | Measures the pool, or each buffer. Overlaps count once. |
@@ -136,6 +138,12 @@ fewer, at about 3 ns each. That only matters for scattered writes to a string of
 or more, and working from either end avoids it. 100,000 writes of a byte, all over a shared 64 MiB,
 take 0.2 s.
 
+Gathering takes time for each byte and each piece of its string, about as much as `to_list`, `adopt`
+and `release` together. For a string of one chunk or none, it takes constant time and no memory. The
+copy has its buffer to itself, so a write there is in place. The old buffers are freed only if
+nothing else refers to them, so the memory held can rise by the string's whole size. Joining can
+make a string far larger than the pool, and only a ceiling stops you from gathering that.
+
 `usage`, `bytes_visible` and `compact` go through every piece in the pool, so call them now and
 then, and not after each read. bench/main.stet gave these times on one core:
 
@@ -147,6 +155,9 @@ then, and not after each read. bench/main.stet gave these times on one core:
 | Write a byte to a shared block, going from front to back | 1.3 µs |
 | The same, to each block of 64 MiB in a random order | 6 µs |
 | The same, to each block of 1 GiB in a random order | 90 µs |
+| Share, gather and release 15 bytes in two chunks | 100 ns |
+| The same, for 16 KiB that came in reads of 1,460 bytes | 650 ns |
+| The same, for a million bytes in 100,000 chunks | 4 ms |
 | Read a random byte of a string of a million pieces | 1.2 µs |
 | Compact 512 MiB in 8,192 buffers, with a survivor in each | 10 ms |
 | Compact 512 MiB in 8 buffers, with a million survivors | 120 ms |
@@ -169,6 +180,10 @@ claims are at the top of each call, and terms.stet defines their words.
   over if those that are at least as good left no room for it.
 - **A write** changes just the bytes that you asked it to, and alters no other handle or loan. It
   raises `bytes_held` by at most its own size plus 8,190, and an empty one makes no buffer.
+- **Gathering** leaves a string with the same bytes in at most one chunk, and alters no other handle
+  or loan. If it had two or more, it then has a buffer of just its size to itself, the answer and
+  the need are that size, and `bytes_held` rises by no more. Otherwise nothing changes, and the
+  answer is zero.
 - **Nothing else raises `bytes_held`,** except that `adopt` and `copy_in` add just their size, less
   what making room freed.
 - **`bytes_held` is never more than the ceiling,** and only you change the ceiling.
@@ -177,10 +192,11 @@ claims are at the top of each call, and terms.stet defines their words.
   what it adds when it goes ahead. A ceiling is refused just when it's below the floor. `room` is
   the ceiling less the floor, and no allowance takes `compact` below the floor.
 - **Making room** happens only when a call doesn't fit, changes no handle's bytes, and moves no lent
-  buffer. The total of bytes freed is right, and no other call changes the totals.
+  buffer. The total of bytes freed is right, and no other call changes the totals. For `gather`,
+  which frees buffers of its own, that total is only proved of the step that makes its room.
 - **Room is made in order:** every buffer that isn't lent and is at most half visible, and another
   only if the better ones didn't free enough. The other two totals count just those. This is proved
-  of `set_ceiling`, and of the step that makes room for `adopt`, `copy_in` and `write`.
+  of `set_ceiling`, and of the step that makes room for `adopt`, `copy_in`, `write` and `gather`.
 - **A lent buffer stays put.** A loan reads the bytes that its handle had. Until it's given back, no
   call frees, compacts or overwrites a buffer that it reads.
 - **Cutting and joining** give the bytes that plain strings would, alter no other handle, and make
@@ -209,6 +225,8 @@ be whatever has a slot in the pool's table, and rely on the compiler to stop two
 - That a refused `adopt` hands back your list itself, and that a refusal copies nothing
   (tests/ceiling.tests and tests/read_loop.tests). Also that reading under a ceiling is quick, and
   that a call which fits doesn't go through the other strings (test/under_a_ceiling.stet).
+- That gathering copies a string just once (tests/gather.tests), and is quick for one of many pieces
+  (test/gather_many_pieces.stet).
 - That a join merges pieces which are adjacent.
 - What splitting, appending and compacting allocate, and that a string which gets shorter gives back
   the room for its pieces (tests/costs.tests). The pool's own count of that room is proved to stay
