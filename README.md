@@ -176,27 +176,30 @@ claims are at the top of each call, and terms.stet defines their words.
 - **Compaction** changes no handle's bytes, never raises `bytes_held`, and copies no more than the
   allowance. A buffer that it moves ends up with just its visible size. The `Savings` count what was
   really moved and freed.
-- **The best buffers go first.** One that isn't lent and has bytes that nothing sees is only passed
-  over if those that are at least as good left no room for it.
+- **The best buffers go first:** those that free the most for each byte copied. `compact` only skips
+  a buffer if it's lent, has nothing to free, or doesn't fit in what's left of the allowance after
+  those that are at least as good.
 - **A write** changes just the bytes that you asked it to, and alters no other handle or loan. It
   raises `bytes_held` by at most its own size plus 8,190, and an empty one makes no buffer.
 - **Gathering** leaves a string with the same bytes in at most one chunk, and alters no other handle
-  or loan. If it had two or more, it then has a buffer of just its size to itself, the answer and
-  the need are that size, and `bytes_held` rises by no more. Otherwise nothing changes, and the
-  answer is zero.
+  or loan. A string of two or more chunks gets a buffer of just its size to itself. The call needs
+  and returns that size, and raises `bytes_held` by no more. For any other string, nothing changes
+  and the call returns zero.
 - **Nothing else raises `bytes_held`,** except that `adopt` and `copy_in` add just their size, less
   what making room freed.
 - **`bytes_held` is never more than the ceiling,** and only you change the ceiling.
 - **A call fails with `NoRoom`** just when its need is more than the room, and then nothing changes.
   The failure has that need and room, and the bytes that `adopt` was given. A write's need is just
-  what it adds when it goes ahead. A ceiling is refused just when it's below the floor. `room` is
-  the ceiling less the floor, and no allowance takes `compact` below the floor.
-- **Making room** happens only when a call doesn't fit, changes no handle's bytes, and moves no lent
-  buffer. The total of bytes freed is right, and no other call changes the totals. For `gather`,
-  which frees buffers of its own, that total is only proved of the step that makes its room.
-- **Room is made in order:** every buffer that isn't lent and is at most half visible, and another
-  only if the better ones didn't free enough. The other two totals count just those. This is proved
-  of `set_ceiling`, and of the step that makes room for `adopt`, `copy_in`, `write` and `gather`.
+  what it adds when it goes ahead.
+- **A ceiling is refused** just when it's below the floor. `room` is the ceiling less the floor, and
+  no allowance takes `compact` below the floor.
+- **Making room** changes no handle's bytes, and moves no lent buffer. A call that fits leaves the
+  totals in `room_made` as they are.
+- **Room is made only when a call doesn't fit, and in order.** First comes every buffer that isn't
+  lent and is at most half visible, and then another only if the better ones didn't free enough.
+  `room_made` counts just that work. This is proved of `set_ceiling`, and of the step that makes
+  room for `adopt`, `copy_in`, `write` and `gather`. It's only tested that `gather` compacts nothing
+  outside that step.
 - **A lent buffer stays put.** A loan reads the bytes that its handle had. Until it's given back, no
   call frees, compacts or overwrites a buffer that it reads.
 - **Cutting and joining** give the bytes that plain strings would, alter no other handle, and make
@@ -212,8 +215,10 @@ claims are at the top of each call, and terms.stet defines their words.
 - **No index, range or sum can panic,** whatever position you pass, apart from the run-time checks
   below.
 
-The proofs are about values, so they don't see addresses, allocations or time. They take a handle to
-be whatever has a slot in the pool's table, and rely on the compiler to stop two from sharing one.
+The proofs are about values, so they don't see addresses, allocations or time. What they say of
+memory is about `bytes_held`, which leaves out the pool's tables, each string's list of pieces and
+an adopted list's spare capacity. So the process can take far more than the ceiling, and can still
+run out of memory. The proofs also rely on the compiler to stop a handle from being copied.
 
 **Only tested,** mostly against a plain model over generated steps (tests/model.tests):
 - That adopting, cutting, joining, comparing and lending make no copy behind the scenes. So it's
@@ -223,8 +228,9 @@ be whatever has a slot in the pool's table, and rely on the compiler to stop two
   itself. Also what it allocates (tests/writes.tests), and that many small writes are quick
   (test/many_writes.stet).
 - That a refused `adopt` hands back your list itself, and that a refusal copies nothing
-  (tests/ceiling.tests and tests/read_loop.tests). Also that reading under a ceiling is quick, and
-  that a call which fits doesn't go through the other strings (test/under_a_ceiling.stet).
+  (tests/ceiling.tests and tests/read_loop.tests). Also that keeping 20 bytes of each large read
+  under a ceiling is quick, and that a call which fits doesn't go through the other strings
+  (test/under_a_ceiling.stet).
 - That gathering copies a string just once (tests/gather.tests), and is quick for one of many pieces
   (test/gather_many_pieces.stet).
 - That a join merges pieces which are adjacent.
