@@ -80,3 +80,73 @@ the cost of a piece.
   one pool's handle to "heron" read as "egret" in the other.
 - **Lending copies in a pool that an isolated task makes.** 100 turns of lending 64 MiB and writing
   one byte took 4 s there, and 15 ms outside.
+
+## 2027-01-07, second review, of commit 4dba56b
+I looked where the review above didn't, and found two more bugs. Each takes about a minute and a
+half over work that needs less than a second. I found no wrong byte, wrong count or panic. The code
+hasn't changed since that review, so its bugs and gaps are still open.
+
+### What I tried
+I added the package to a separate project. Times are from `stet build`.
+- README.md's read loop once the pool is full, and with reads of mixed sizes.
+- The same 100,000 random steps against plain lists in five builds: development, plain, release,
+  JavaScript and Wasm. All five agreed.
+- One locked pool under a tight ceiling, with four cores running 200,000 isolated tasks that adopt,
+  lend, write and compact. Every loan read the right bytes, and the pool ended empty.
+- Adopting real short reads from a socket and from standard input. They hid no spare capacity.
+- Whether the process really shrinks after `compact`, for reads of 1,500 bytes to 8 MiB. It did.
+- A buffer of 5 GiB, with writes and survivors across 2^31 and 2^32, and a string of 2^50 bytes.
+- Ways to copy a handle, change one from a task that may be stopped, or drop a loan that's in a
+  container or on a path that fails. The compiler refused each.
+
+### Bug 3: in README.md's read loop, one large read after many small ones stalls for 98 s
+**Input.** Run `keep_headers` from "A ceiling", under that section's ceiling of 16 MiB. `receive`
+returns 400,000 reads of 40 bytes, and then one of 1 MiB.
+
+**Right answer.** It should take well under a second. README.md warns that a read pays for two
+passes through the pool if it's refused first, but not for thousands. Giving up the same headers all
+at once leaves the same 393,217 handles, and the whole run then takes 0.06 s. Callers will copy this
+loop, and whoever sends the data chooses the sizes.
+
+**What it did.** The last read was refused 6,784 times, and took **98 s**. It needn't be that large:
+after 419,430 reads of 40 bytes, which fill the pool, a single read of 64 KiB took 25 s.
+
+### Bug 4: built for JavaScript, each turn of lending and writing copies the whole buffer
+**Input.** Build this with `stet build --js`, and run it with Node.
+
+```stet
+var pool = Pool.new()
+var big = pool.adopt(List.filled(64 << 20, u8(1)))
+for n in 0..2000 {
+  pool.give_back(pool.lend(big))
+  pool.write(edit big, n, "x")
+}
+```
+
+**Right answer.** It should take milliseconds. The pool is `main`'s, the loan is back, and the piece
+has its buffer to itself, so README.md says that the write "just overwrites". README.md and NOTES.md
+allow a copy only in a pool that a request or an isolated task makes, and neither rules out
+JavaScript. The native build takes 0.2 ms, and JavaScript takes 3 ms without the loans.
+
+**What it did.** It took **87 s**, or 44 ms for each byte written. A Wasm build isn't affected.
+
+### More gaps for the owner to decide
+I tried each of these, and they could hurt a user. README.md or NOTES.md names the rule behind each.
+- **README.md's read loop is slow for good once it's full,** even if the reads are all one size. It
+  never leaves the room that README.md advises. Under 16 MiB, 16,000 reads of 64 KiB took 0.2 s, and
+  100,000 took 87 s.
+- **That loop gives up everything for a read that can never fit.** One of 17,000,000 bytes under
+  16 MiB made it release all 16,000 headers before it failed.
+- **One write during a loan makes later writes copy, though nobody else has the string.** I lent
+  256 MiB, wrote one byte at 5,000, and gave the loan back. A million scattered writes of a byte
+  then took the pool to 512 MiB, where it otherwise stays at 256. With that first byte at
+  100,000,000 and 16 MiB of room, overwriting the whole string was refused: it needed 100 MB.
+- **Making room can take the process to nearly twice the ceiling.** Under 272 MiB, I split a buffer
+  of 256 MiB into records of 4 KiB, and wrote a byte to each. The process peaked at 516 MiB.
+- **Editing the middle of a string is quadratic.** 100,000 insertions at random places in 1 MiB, by
+  `split_off` and `append`, took 106 s. A plain list, which moves the bytes, took 1.4 s.
+- **A small allowance can free nothing, and doesn't say why.** With 5,000 bytes kept from each of
+  4,000 reads of 64 KiB, `compact(4096)` reports no savings, just as for a pool with no waste. It
+  leaves 262 MB held for 20 MB visible.
+- **An allowance doesn't limit the time.** With 20 bytes kept from each of 400,000 reads, calling
+  `compact(4096)` until it freed nothing took 36 s. With a large allowance, it took under 0.4 s.
