@@ -107,6 +107,64 @@ test "buffers that are more than half visible are compacted only as a call needs
   expect pool.bytes_held() == 4000 and pool.room_made() == totals(4, 2100, 1900)
 }
 
+// The pool then holds just its ceiling, and the room is 2,200. Returns the first string.
+fn adopt_ten_lists(edit pool: Pool) -> Handle {
+  pool.set_ceiling(10_000)
+  first = adopt_and_trim(edit pool, 1000, 600)
+  for kept in 640..=960 by 40 { _ = adopt_and_trim(edit pool, 1000, kept) }
+  first
+}
+
+fn after_ten_lists_and(need: Size) -> (Size, RoomMade) {
+  var pool = Pool.new()
+  _ = adopt_ten_lists(edit pool)
+  _ = pool.copy_in(pattern(need))
+  (pool.bytes_held(), pool.room_made())
+}
+
+test "making room stops once half of the room less the need is spare" {
+  expect after_ten_lists_and(0) == (10_000, totals(0, 0, 0))
+  expect after_ten_lists_and(521) == (9161, totals(4, 2640, 1360))
+  expect after_ten_lists_and(522) == (8922, totals(5, 3400, 1600))
+  expect after_ten_lists_and(2200) == (10_000, totals(10, 7800, 2200))
+}
+
+test "a call that needs a byte more than the room changes nothing" {
+  var pool = Pool.new()
+  _ = adopt_ten_lists(edit pool)
+  expect pool.copy_in(pattern(2201)) fails NoRoom { need: 2201, room: 2200, .. }
+  expect pool.bytes_held() == 10_000 and pool.room_made() == totals(0, 0, 0)
+}
+
+test "lowering the ceiling leaves half of the room spare" {
+  var pool = Pool.new()
+  _ = adopt_ten_lists(edit pool)
+  pool.set_ceiling(10_000)
+  expect pool.bytes_held() == 10_000 and pool.room_made() == totals(0, 0, 0)
+
+  pool.set_ceiling(9999)
+  expect pool.bytes_held() == 8640 and pool.room_made() == totals(4, 2640, 1360)
+}
+
+test "a lent buffer gives no bytes to spare" {
+  var pool = Pool.new()
+  loan = pool.lend(adopt_ten_lists(edit pool))
+  expect pool.room() == 1800
+
+  _ = pool.copy_in("x") catch _ { panic("there's room for a byte") }
+  expect pool.bytes_held() == 9041 and pool.room_made() == totals(3, 2040, 960)
+  expect pool.usage().filter(buffer => buffer.is_lent).map(buffer => buffer.size) == [1000]
+  pool.give_back(loan)
+}
+
+test "making room goes past the half-visible buffers if they leave too little spare" {
+  var pool = Pool.new()
+  pool.set_ceiling(5000)
+  for kept in 500..=900 by 100 { _ = adopt_and_trim(edit pool, 1000, kept) }
+  _ = pool.copy_in("x")
+  expect pool.bytes_held() == 4101 and pool.room_made() == totals(2, 1100, 900)
+}
+
 expect "{NoRoom { need: 4000, room: 1399, buffer: [1, 2] }}"
   == "the pool has no room for 4,000 bytes, only for 1,399"
 

@@ -1,0 +1,50 @@
+// Sends a pool the kinds of traffic that could stall it at its ceiling, at their full size.
+import slices { Handle, Pool, RoomMade }
+import tasks
+
+// The limit stops a stall early, and doesn't count the time that other scripts take.
+fn must_be_quick<E: Copy>(name: Str, work: concurrent fn() fails E) fails E | tasks.StopReport {
+  Console.print("{name}:")
+  start = Clock.monotonic()
+  tasks.isolated(limits: tasks.Limits { cpu: :total(8s) }, work)
+  Console.print("  that took {Clock.monotonic() - start}")
+}
+
+fn pool_under(ceiling: Size) -> Pool {
+  var pool = Pool.new()
+  pool.set_ceiling(ceiling)
+  pool
+}
+
+// Adopts `reads` buffers of `size` bytes, trims each to `kept`, and keeps only the `latest`.
+fn keep_latest(edit pool: Pool, reads: Int, size: Size, kept: Size, latest: Int) {
+  var handles = Deque<Handle>()
+  for _ in 0..reads {
+    var handle = pool.adopt(List.filled(size, u8(1)))
+    pool.trim(edit handle, 0, kept)
+    handles.push_back(handle)
+    if handles.size > latest and handles.pop_front() is some(oldest) { pool.release(oldest) }
+  }
+}
+
+fn check_totals(pool: Pool, held: Size, compacted: Int, copied: Int, freed: Int) {
+  expected = RoomMade { buffers_compacted: compacted, bytes_copied: copied, bytes_freed: freed }
+  if pool.bytes_held() != held { panic("the pool holds {pool.bytes_held()} bytes") }
+  if pool.room_made() != expected { panic("the totals are {pool.room_made()}") }
+}
+
+fn keep_every_packet() {
+  var pool = pool_under(256 << 20)
+  keep_latest(edit pool, reads: 160_000, size: 2048, kept: 1460, latest: 160_000)
+  check_totals(pool, held: 264_344_168, compacted: 107_714, copied: 157_262_440, freed: 63_335_832)
+}
+
+fn keep_the_latest_packets() {
+  var pool = pool_under(16 << 20)
+  keep_latest(edit pool, reads: 100_000, size: 2048, kept: 1460, latest: 10_000)
+}
+
+fn main() {
+  must_be_quick("packets that are more than half full", () => keep_every_packet())
+  must_be_quick("only the latest of those packets", () => keep_the_latest_packets())
+}
