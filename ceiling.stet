@@ -40,7 +40,10 @@ pub fn Pool.set_ceiling(edit self, ceiling: Size) fails BelowFloor {
 
   claim if succeeds { @ceiling == ceiling }
   claim if ceiling >= (old self).bytes_held() { @room_made == old @room_made }
-  claim if succeeds and ceiling < (old self).bytes_held() { @made_room_in_order(old self, ceiling) }
+  claim if succeeds and ceiling < (old self).bytes_held() {
+    @made_room_in_order(old self, (old self).target_for(ceiling))
+  }
+
   claim @totals_count_the_moves(old self)
   claim @keeps_all(old self)
   claim @handles_gained(old self) == 0 and @bytes_gained(old self) == -@freed_for_room(old self)
@@ -83,7 +86,7 @@ inline fn Pool.make_room(edit self, need: Size) fails NoRoom {
   claim @bytes_gained(old self) == -@freed_for_room(old self) and @freed_for_room(old self) >= 0
   claim @totals_count_the_moves(old self)
   claim if succeeds and not (old self).fits(need) {
-    @ceiling is some(limit) and @made_room_in_order(old self, limit - need)
+    @ceiling is some(limit) and @made_room_in_order(old self, limit - need - (old self).spare(need))
   }
 
   ceiling = @ceiling else return
@@ -100,7 +103,9 @@ fn Pool.shrink_to(edit self, limit: Int) fails BelowFloor {
   claim @handles_gained(old self) == 0 and @ceiling == old @ceiling and @keeps_its_shape(old self)
   claim @bytes_gained(old self) == -@freed_for_room(old self) and @freed_for_room(old self) >= 0
   claim @totals_count_the_moves(old self)
-  claim if succeeds and (old self).bytes_held() > limit { @made_room_in_order(old self, limit) }
+  claim if succeeds and (old self).bytes_held() > limit {
+    @made_room_in_order(old self, (old self).target_for(limit))
+  }
 
   if @bytes_held() <= limit { return }
   survey = Survey.new(@buffers, @slots)

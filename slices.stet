@@ -315,10 +315,11 @@ pub fn Pool.gather(edit self, edit handle: Handle) -> Size fails NoRoom {
   claim @keeps_all(old self)
   claim @handles_gained(old self) == 0
 
-  // It adds no more than it needs, and only makes room if that doesn't fit.
+  // It adds no more than it needs. It only makes room if that doesn't fit, and then to spare.
   claim @freed_for_room(old self) >= 0
   claim @bytes_gained(old self) <= need - @freed_for_room(old self)
   claim if (old self).fits(need) { @room_made == old @room_made }
+  claim if succeeds and not (old self).fits(need) { @fits((old self).spare(need)) }
 
   slot = @slot_of(handle)
   proof slots_are_backed(self, slot, no_slot)

@@ -204,12 +204,21 @@ spec fn Pool.keeps_its_shape(self, before: Pool) -> Bool {
     }
 }
 
-// Whether a call added just this many bytes, and made room for them only if they didn't fit.
+// Whether a call added just this many bytes. It made room for them only if they didn't fit, and
+// then left bytes to spare.
 spec fn Pool.added(self, before: Pool, need: Int) -> Bool {
   @bytes_gained(before) == need - @freed_for_room(before)
     and @freed_for_room(before) >= 0
-    and if before.fits(need) { @room_made == before.room_made }
+    and if before.fits(need) { @room_made == before.room_made } else { @fits(before.spare(need)) }
 }
+
+// The bytes that making room has to leave spare under the ceiling: half of the room less the need.
+spec fn Pool.spare(self, need: Int) -> Int {
+  if @ceiling is some(limit) { (limit - @floor() - need) / 2 } else { 0 }
+}
+
+// The most that the pool may hold once it has made room, if no more than `limit` would fit.
+spec fn Pool.target_for(self, limit: Int) -> Int { limit - (limit - @floor()) / 2 }
 
 // How many bytes making room has freed.
 spec fn Pool.freed_for_room(self, before: Pool) -> Int {
@@ -224,16 +233,16 @@ spec fn Pool.totals_count_the_moves(self, before: Pool) -> Bool {
       == @total_for_moved(before, id => before.visible_in(id))
 }
 
-// Whether the right buffers were compacted, to bring the memory held down to `limit`. One that's at
-// most half visible always is. Another is only if the better ones didn't free enough, and is never
-// passed over for a worse one.
-spec fn Pool.made_room_in_order(self, before: Pool, limit: Int) -> Bool {
-  every id: BufferId {
+// Whether the memory held is down to `target`, and the right buffers were compacted for that. One
+// that's at most half visible always is. Another is only if the better ones didn't free enough, and
+// is never passed over for a worse one.
+spec fn Pool.made_room_in_order(self, before: Pool, target: Int) -> Bool {
+  @buffers.bytes_held <= target and every id: BufferId {
     if @moved(before, id) {
       before.is_worth_moving(id)
         and @buffers.content(id).size == before.visible_in(id)
         and (before.is_at_most_half_visible(id)
-          or before.buffers.bytes_held - @freed_ahead_of(before, id) > limit)
+          or before.buffers.bytes_held - @freed_ahead_of(before, id) > target)
     } else if before.is_worth_moving(id) {
       not before.is_at_most_half_visible(id) and every other: BufferId {
         if @moved(before, other) { not before.outranks(id, other) }

@@ -165,6 +165,22 @@ test "making room goes past the half-visible buffers if they leave too little sp
   expect pool.bytes_held() == 4101 and pool.room_made() == totals(2, 1100, 900)
 }
 
+type ReadSize = Int where 1 <= it <= 100
+
+// Each time costs a pass through the pool, so it has to be paid for by many reads.
+test "a pool with plenty of room seldom makes it" (size: ReadSize, waste: u8) {
+  var pool = Pool.new(), times = 0
+  kept = size - Int(waste) % size
+  pool.set_ceiling(400 * kept + 41 * size)  // So there's always room for a read and 40 more.
+  for _ in 0..400 {
+    before = pool.room_made()
+    _ = adopt_and_trim(edit pool, size, kept)
+    times += Int(pool.room_made() != before)
+  }
+
+  expect times <= 400 / 20
+}
+
 expect "{NoRoom { need: 4000, room: 1399, buffer: [1, 2] }}"
   == "the pool has no room for 4,000 bytes, only for 1,399"
 

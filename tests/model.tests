@@ -336,10 +336,11 @@ fn World.moves_for(edit self, need: Size, usage: Map<Int, BufferUsage>) -> List<
   var held = held_by(usage), left = worth_moving(usage)
   if held + need <= ceiling { return [] }
 
+  spare = (ceiling - floor_of(usage) - need) / 2
   var moves = left.keys().filter(buffer => 2 * left[buffer].visible <= left[buffer].size)
   held -= moves.sum(buffer => left[buffer].size - left[buffer].visible)
   left.retain((buffer, _) => not moves.has(buffer))
-  while held + need > ceiling {
+  while held + need + spare > ceiling {
     (buffer, best) = @take_best(edit left) else panic("the call should have been refused")
     moves.push(buffer)
     held -= best.size - best.visible
