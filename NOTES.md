@@ -25,6 +25,10 @@
 11. Making room never changes the bytes that a handle sees, and never moves a lent buffer.
 12. A string that has been gathered has the same bytes as before, in at most one chunk.
 13. Gathering never changes the bytes that another handle sees.
+14. Once room has been made, the call fits with bytes to spare: at least half of the room less the
+    need, rounded down.
+15. Making room compacts a buffer that's more than half visible only if the better ones didn't free
+    enough for that.
 
 ## Other rules
 - A call that fails with `OutOfRange` changes nothing. If a write's end is beyond the largest Int,
@@ -71,7 +75,7 @@
   gather's answer leaves out what making room copied.
 - Room is made only when the memory held plus the need is over the ceiling, or a new ceiling is
   below the memory held. Every buffer that isn't lent and is at most half visible is compacted, and
-  then others in compaction's order until the call fits. There's no allowance.
+  then others in compaction's order until rule 14 is met. There's no allowance.
 - A refused `adopt` hands its list back inside the failure, so a call that isn't refused is written
   as it always was. The pool never copies it, but Stet does if that failure leaves a shared pool for
   a request or an isolated task.

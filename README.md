@@ -61,9 +61,11 @@ fn keep_headers(edit pool: Pool, reads: Int) -> Deque<Handle> {
 }
 ```
 
-To make room, the pool compacts every buffer that isn't lent and is at most half visible. If the
-call still doesn't fit, it goes on through the rest, best first, until it does. Lowering the ceiling
-makes room in the same way, and one below the floor fails with `BelowFloor { floor }`.
+To make room, the pool compacts every buffer that isn't lent and is at most half visible. It then
+goes on through the rest, best first, until the call fits *with bytes to spare*: at least half of
+the room less the need, rounded down. So the next calls usually fit as they are. Lowering the
+ceiling below the memory held does the same, with a need of zero. A ceiling below the floor fails
+with `BelowFloor { floor }`.
 
 - **A call that fits** doesn't go through the pool's other strings. A write goes through the pieces
   that it writes to once more, to find its need.
@@ -195,11 +197,13 @@ claims are at the top of each call, and terms.stet defines their words.
   no allowance takes `compact` below the floor.
 - **Making room** changes no handle's bytes, and moves no lent buffer. A call that fits leaves the
   totals in `room_made` as they are.
+- **Once room has been made, the call fits with bytes to spare:** at least half of the room less its
+  need, rounded down.
 - **Room is made only when a call doesn't fit, and in order.** First comes every buffer that isn't
-  lent and is at most half visible, and then another only if the better ones didn't free enough.
-  `room_made` counts just that work. This is proved of `set_ceiling`, and of the step that makes
-  room for `adopt`, `copy_in`, `write` and `gather`. It's only tested that `gather` compacts nothing
-  outside that step.
+  lent and is at most half visible, and then another only if the better ones didn't free enough to
+  leave those bytes spare. `room_made` counts just that work. This is proved of `set_ceiling`, and
+  of the step that makes room for `adopt`, `copy_in`, `write` and `gather`. It's only tested that
+  `gather` compacts nothing outside that step.
 - **A lent buffer stays put.** A loan reads the bytes that its handle had. Until it's given back, no
   call frees, compacts or overwrites a buffer that it reads.
 - **Cutting and joining** give the bytes that plain strings would, alter no other handle, and make
@@ -231,6 +235,8 @@ run out of memory. The proofs also rely on the compiler to stop a handle from be
   (tests/ceiling.tests and tests/read_loop.tests). Also that keeping 20 bytes of each large read
   under a ceiling is quick, and that a call which fits doesn't go through the other strings
   (test/under_a_ceiling.stet).
+- That a pool with plenty of room seldom has to make it (tests/ceiling.tests), so that packets which
+  are more than half full are quick too (bench/stalls.stet, which test/no_stalls.sh runs).
 - That gathering copies a string just once (tests/gather.tests), and is quick for one of many pieces
   (test/gather_many_pieces.stet).
 - That a join merges pieces which are adjacent.

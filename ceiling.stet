@@ -93,7 +93,8 @@ inline fn Pool.make_room(edit self, need: Size) fails NoRoom {
   @shrink_to(ceiling - need) catch e { fail NoRoom { need, room: ceiling - e.floor } }
 }
 
-// Makes room until the pool holds at most `limit` bytes. If it can't, it changes nothing.
+// If the pool holds more than `limit` bytes, brings it down to halfway from there to the floor, or
+// lower. If `limit` is below the floor, it changes nothing.
 fn Pool.shrink_to(edit self, limit: Int) fails BelowFloor {
   claim fails == (limit < (old self).floor())
   claim if fails BelowFloor(refusal) { refusal.floor == (old self).floor() }
@@ -112,11 +113,14 @@ fn Pool.shrink_to(edit self, limit: Int) fails BelowFloor {
   candidates = @candidates(survey)
   floor = @floor_from(candidates)
   if limit < floor { fail BelowFloor { floor } }
-  plan = choose_to_free(candidates, @bytes_held() - limit)
+
+  // Freeing only what's needed would leave the next call to pay for another pass through the pool.
+  excess = @bytes_held() - limit + (limit - floor) / 2
+  plan = choose_to_free(candidates, excess)
   savings = @carry_out(plan, survey)
   @room_made.add(savings)
   proof totals_follow_the_plan(old self, self, plan)
-  proof room_follows_the_plan(old self, self, candidates, plan, (old self).bytes_held() - limit)
+  proof room_follows_the_plan(old self, self, candidates, plan, excess)
 }
 
 fn Pool.floor_from(self, candidates: [Candidate]) -> Size {

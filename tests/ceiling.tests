@@ -51,8 +51,11 @@ test "lowering the ceiling compacts what's at most half visible, and then only w
   pool.set_ceiling(3999)
   expect pool.bytes_held() == 2600 and pool.room_made() == totals(2, 600, 1400)
 
-  pool.set_ceiling(2200)
+  pool.set_ceiling(each(2299, 2300))  // Either has to leave the pool at 2,200 or less.
   expect pool.bytes_held() == 2200 and pool.room_made() == totals(3, 1200, 1800)
+
+  pool.set_ceiling(2199)
+  expect pool.bytes_held() == 2100 and pool.room_made() == totals(4, 2100, 1900)
   for handle in kept { expect pool.equals_bytes(handle, pattern(handle.size)) }
 }
 
