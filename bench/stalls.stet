@@ -1,6 +1,7 @@
 // Sends a pool the kinds of traffic that could stall it at its ceiling, at their full size.
 import slices { Handle, Pool, RoomMade }
 import tasks
+import /demo/read_loop { keep_headers }
 
 // The limit stops a stall early, and doesn't count the time that other scripts take.
 fn must_be_quick<E: Copy>(name: Str, work: concurrent fn() fails E) fails E | tasks.StopReport {
@@ -44,7 +45,38 @@ fn keep_the_latest_packets() {
   keep_latest(edit pool, reads: 100_000, size: 2048, kept: 1460, latest: 10_000)
 }
 
+// A read that starts with its own number.
+fn numbered(number: Int, size: Size) -> List<u8> {
+  var buffer = List.filled(size, u8(1))
+  buffer[..8].copy_from(u64(number).be_bytes())
+  buffer
+}
+
+// Checks that these are the headers of the latest reads, with none missing in between.
+fn check_headers(pool: Pool, headers: Deque<Handle>, reads: Int, size_of_read: fn(Int) -> Size) {
+  for i, header in headers {
+    number = reads - headers.size + i
+    expected = numbered(number, min(size_of_read(number), 1000))
+    if not pool.equals_bytes(header, expected) { panic("header {i} isn't that of read {number}") }
+  }
+}
+
+fn run_read_loop(reads: Int, fewest: Int, most: Int, size_of_read: fn(Int) -> Size) {
+  var pool = pool_under(16 << 20)
+  headers = keep_headers(edit pool, reads, number => numbered(number, size_of_read(number)))
+  if not fewest <= headers.size <= most { panic("the loop kept {headers.size} headers") }
+  check_headers(pool, headers, reads, size_of_read)
+}
+
+fn read_one_large_after_many_small() {
+  run_read_loop(400_001, 288_358 + 1, 393_216 + 1, n => if n < 400_000 { 40 } else { 1 << 20 })
+}
+
+fn read_on_when_full() { run_read_loop(100_000, 12_518, 16_712, _ => 65_536) }
+
 fn main() {
   must_be_quick("packets that are more than half full", () => keep_every_packet())
   must_be_quick("only the latest of those packets", () => keep_the_latest_packets())
+  must_be_quick("one large read after many small ones", () => read_one_large_after_many_small())
+  must_be_quick("a read loop that stays full", () => read_on_when_full())
 }
