@@ -48,8 +48,16 @@ pub fn keep_headers(edit pool: Pool, reads: Int, receive: fn(Int) -> List<u8>) -
 pub fn keep_header(edit pool: Pool, edit headers: Deque<Handle>, take buffer: List<u8>) {
   loop {
     var header = pool.adopt(buffer) catch refusal {
-      // Give something up and offer the same list again, unless there's nothing left to give.
-      pool.release(headers.pop_front() else fail refusal)
+      if headers.is_empty() { fail refusal }
+
+      // A refusal goes through the whole pool, so give up enough that the next is a long way off.
+      ceiling = pool.ceiling() else panic("only a ceiling refuses a read")
+      var shortfall = refusal.need + ceiling / 4 - refusal.room
+      while shortfall > 0 and headers.pop_front() is some(oldest) {
+        shortfall -= oldest.size
+        pool.release(oldest)
+      }
+
       buffer = take refusal.buffer
       continue
     }
@@ -73,7 +81,8 @@ with `BelowFloor { floor }`.
   free, and copies what's visible in those that it compacts. It has no allowance, so one call may
   copy nearly as much as the ceiling.
 - **Being refused** copies no bytes, but goes through every piece in the pool, and so does `room()`.
-  So don't retry until you've released something or given a loan back.
+  So before you retry, free enough for many calls. The loop above gives up headers until the room is
+  the read's size plus a quarter of the ceiling.
 - **Leave plenty of room above the floor.** With room for only one read, every read pays for a pass
   through the pool, and for two if it's refused first.
 - **The ceiling is on `bytes_held`.** It covers neither the pool's tables, nor the moment when a
@@ -237,6 +246,8 @@ run out of memory. The proofs also rely on the compiler to stop a handle from be
   (test/under_a_ceiling.stet).
 - That a pool with plenty of room seldom has to make it (tests/ceiling.tests), so that packets which
   are more than half full are quick too (bench/stalls.stet, which test/no_stalls.sh runs).
+- That the read loop above keeps the latest headers, and that no read costs it more than a few
+  passes through the pool (tests/read_loop.tests and bench/stalls.stet).
 - That gathering copies a string just once (tests/gather.tests), and is quick for one of many pieces
   (test/gather_many_pieces.stet).
 - That a join merges pieces which are adjacent.

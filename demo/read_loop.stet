@@ -11,8 +11,16 @@ pub fn keep_headers(edit pool: Pool, reads: Int, receive: fn(Int) -> List<u8>) -
 pub fn keep_header(edit pool: Pool, edit headers: Deque<Handle>, take buffer: List<u8>) {
   loop {
     var header = pool.adopt(buffer) catch refusal {
-      // Give something up and offer the same list again, unless there's nothing left to give.
-      pool.release(headers.pop_front() else fail refusal)
+      if headers.is_empty() { fail refusal }
+
+      // A refusal goes through the whole pool, so give up enough that the next is a long way off.
+      ceiling = pool.ceiling() else panic("only a ceiling refuses a read")
+      var shortfall = refusal.need + ceiling / 4 - refusal.room
+      while shortfall > 0 and headers.pop_front() is some(oldest) {
+        shortfall -= oldest.size
+        pool.release(oldest)
+      }
+
       buffer = take refusal.buffer
       continue
     }

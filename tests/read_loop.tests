@@ -9,9 +9,11 @@ fn receive(number: Int) -> List<u8> { List.filled(read_size, u8.wrap(number)) }
 
 test "the read loop gives up its oldest headers, and copies no read" {
   var pool = Pool.new(), headers = Deque<Handle>()
-  pool.set_ceiling(read_size + 10_000)
+  pool.set_ceiling(92_000)
   allocated = sim.bytes_allocated(() => { headers = keep_headers(edit pool, 50, receive) })
-  expect headers.size == 11 and pool.get(headers[0], 0) == 39
+
+  // Read 27 is refused, and only 3 headers can stay if the room is to be 65,536 + 23,000.
+  expect headers.size == 3 + 23 and pool.get(headers[0], 0) == 27 - 3
   expect allocated < 50 * (read_size + 1000) + read_size
 }
 
