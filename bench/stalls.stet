@@ -74,9 +74,29 @@ fn read_one_large_after_many_small() {
 
 fn read_on_when_full() { run_read_loop(100_000, 12_518, 16_712, _ => 65_536) }
 
+type Prelude = no_burst | burst | burst_but_the_last
+
+fn keep_ids_after(prelude: Prelude) {
+  var pool = pool_under(1 << 20)
+  var burst =
+    List.filled_by(if prelude == :no_burst { 0 } else { 1_000_000 }, _ => pool.copy_in("x"))
+  if prelude == :burst_but_the_last { _ = burst.pop() }
+  for handle in take burst { pool.release(handle) }
+
+  keep_latest(edit pool, reads: 100_000, size: 65_536, kept: 20, latest: 100)
+  if prelude != :burst_but_the_last {
+    check_totals(pool, held: 591_644, compacted: 99_991, copied: 1_999_820, freed: 6_551_010_356)
+  } else if pool.bytes_held() != 657_161 {
+    panic("the pool holds {pool.bytes_held()} bytes")
+  }
+}
+
 fn main() {
   must_be_quick("packets that are more than half full", () => keep_every_packet())
   must_be_quick("only the latest of those packets", () => keep_the_latest_packets())
   must_be_quick("one large read after many small ones", () => read_one_large_after_many_small())
   must_be_quick("a read loop that stays full", () => read_on_when_full())
+  for prelude in Prelude.all {
+    must_be_quick("large reads after {prelude}", () => keep_ids_after(prelude))
+  }
 }
