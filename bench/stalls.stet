@@ -1,5 +1,5 @@
 // Sends a pool the kinds of traffic that could stall it at its ceiling, at their full size.
-import slices { Handle, Pool, RoomMade }
+import slices { Handle, Loan, Pool, RoomMade }
 import tasks
 import /demo/read_loop { keep_headers }
 
@@ -91,6 +91,57 @@ fn keep_ids_after(prelude: Prelude) {
   }
 }
 
+// What a pool can hold a million of. Each grows its tables in another way.
+type Hoard = strings | shares | pieces_of_one_string | loans
+
+fn add_byte(edit pool: Pool) -> Handle {
+  pool.copy_in("x") catch _ { panic("there's no ceiling") }
+}
+
+// Has a million things come and go, and leaves six bytes from both ends and in between.
+fn hold_and_release(edit pool: Pool, hoard: Hoard) {
+  var first = add_byte(edit pool), handles = List<Handle>(), loans = List<Loan>()
+  for number in 0..=1_000_000 {
+    match hoard {
+      :strings => handles.push(add_byte(edit pool))
+      :shares => handles.push(pool.share(first))
+      :pieces_of_one_string => pool.append(edit first, add_byte(edit pool))
+      :loans => loans.push(pool.lend(first))
+    }
+
+    if number % 250_000 == 0 { _ = add_byte(edit pool) }
+  }
+
+  for loan in take loans { pool.give_back(loan) }
+  for handle in take handles { pool.release(handle) }
+  pool.trim(edit first, first.size - 1, first.size)
+}
+
+// Makes each call that goes through the pool, so often that none could go through the million too.
+fn make_every_pass_after(hoard: Hoard) {
+  var pool = Pool.new()
+  hold_and_release(edit pool, hoard)
+  pool.set_ceiling(100)
+  for round in 1..=50_000 {
+    var id = pool.adopt(List.filled(94, u8(1)))
+    pool.trim(edit id, 0, 2)
+    if pool.room() != 92 or pool.bytes_visible() != 8 or pool.usage().size != 7 {
+      panic("the pool is measured wrongly")
+    }
+
+    pool.release(pool.copy_in("x"))
+    if pool.room_made().buffers_compacted != round { panic("room wasn't made") }
+    pool.trim(edit id, 0, 1)
+    if pool.compact(1).bytes_freed != 1 { panic("the byte wasn't freed") }
+    pool.release(id)
+
+    var refusals = 0
+    pool.release(pool.adopt(List.filled(95, u8(1)))) catch _ { refusals += 1 }
+    pool.set_ceiling(5) catch _ { refusals += 1 }
+    if refusals != 2 { panic("a call wasn't refused") }
+  }
+}
+
 fn main() {
   must_be_quick("packets that are more than half full", () => keep_every_packet())
   must_be_quick("only the latest of those packets", () => keep_the_latest_packets())
@@ -98,5 +149,9 @@ fn main() {
   must_be_quick("a read loop that stays full", () => read_on_when_full())
   for prelude in Prelude.all {
     must_be_quick("large reads after {prelude}", () => keep_ids_after(prelude))
+  }
+
+  for hoard in Hoard.all {
+    must_be_quick("every pass after a million {hoard}", () => make_every_pass_after(hoard))
   }
 }

@@ -88,3 +88,37 @@ test "compaction allocates little more than the bytes that it keeps" {
   allocated = sim.bytes_allocated(() => { _ = pool.compact(100_000) })
   expect pool.bytes_held() == 90_000 and allocated < 92_000
 }
+
+// Adopts buffers of three bytes, and keeps two of each.
+fn strings_with_waste(edit pool: Pool, count: Int) -> List<Handle> {
+  List.filled_by(count, _ => {
+    var handle = pool.copy_in("abc")
+    pool.trim(edit handle, 0, 2)
+    handle
+  })
+}
+
+// What each call that goes through the pool allocates. One is refused, and the last two compact.
+fn costs_of_passes(edit pool: Pool) -> List<Int> {
+  pool.set_ceiling(pool.bytes_held())
+  [
+    sim.bytes_allocated(() => { _ = pool.usage() }),
+    sim.bytes_allocated(() => { _ = pool.bytes_visible() }),
+    sim.bytes_allocated(() => { _ = pool.room() }),
+    sim.bytes_allocated(() => {
+      pool.set_ceiling(0) catch _ {}
+    }),
+    sim.bytes_allocated(() => { _ = pool.compact(2) }),
+    sim.bytes_allocated(() => pool.set_ceiling(pool.bytes_held() - 1)),
+  ]
+}
+
+test "a pass costs what it would in a pool that never held more" (stays: List<Bool>) {
+  var used = Pool.new(), fresh = Pool.new()
+  for i, handle in take strings_with_waste(edit used, stays.size + 2) {
+    if stays.get(i) == false { used.release(handle) }
+  }
+
+  _ = strings_with_waste(edit fresh, used.handle_count())
+  expect costs_of_passes(edit used) == costs_of_passes(edit fresh)
+}
