@@ -1,4 +1,5 @@
 // The backing buffers, each with a count of the pieces that refer to it.
+import ./roster { Roster }
 
 // The largest Size.
 internal const max_size = 1 << 56
@@ -60,7 +61,7 @@ type Buffer { storage: Storage, references: Size, loans: Size = 0 }
 internal type Buffers {
   // A vacant entry has no bytes and no references.
   entries: List<Buffer> = [],
-  vacant: List<BufferId> = [],
+  roster: Roster = Roster.new(),
   pub readonly bytes_held: Size = 0,
 }
   claim @bytes_held == @entries.sum(buffer => buffer.storage.content().size)
@@ -70,11 +71,9 @@ internal type Buffers {
     (buffer.references == 0) == buffer.storage.content().is_empty()
   }
 
-  // A buffer that's alive is never given out again.
-  claim every id in @vacant {
-    0 <= Int(id) < @entries.size and @entries[Int(id)].references == 0
-  }
-  claim @vacant.all_distinct(id => id)
+  // The roster has just the buffers that are alive, so none of those is given out again.
+  claim @roster.limit() == @entries.size
+  claim every id, buffer in @entries { @roster.has(id) == (buffer.references > 0) }
 
 internal fn Buffers.new() -> Buffers {
   claim every id: BufferId {
@@ -143,15 +142,16 @@ internal fn Buffers.add(edit self, take bytes: List<u8>) -> Piece {
 
   size = bytes.size
   @bytes_held = Size.of(@bytes_held + size) else panic("the buffers fit in memory")
-  if @vacant.pop() is some(id) {
-    edit buffer = @entries[Int(id)]
+  id = @roster.add()
+  if id < @entries.size {
+    edit buffer = @entries[id]
     buffer.storage = :editable(take bytes)
     buffer.references = 1
-    return Piece { buffer: id, start: 0, size }
+  } else {
+    @entries.push(Buffer { storage: :editable(take bytes), references: 1 })
   }
 
-  @entries.push(Buffer { storage: :editable(take bytes), references: 1 })
-  Piece { buffer: BufferId(@entries.size - 1), start: 0, size }
+  Piece { buffer: BufferId(id), start: 0, size }
 }
 
 internal fn Buffers.view(self, piece: Piece) -> [u8] {
@@ -187,7 +187,7 @@ internal fn Buffers.release(edit self, id: BufferId) {
   if buffer.references == 0 {
     @bytes_held -= buffer.storage.bytes().size
     buffer.storage = :editable([])
-    @vacant.push(id)
+    @roster.remove(Int(id))
   }
 }
 

@@ -1,12 +1,13 @@
 // The table of a pool's strings. Each handle and each loan has a slot in it.
 import ./buffers { BufferId, Buffers, Piece, max_size, pieces_in }
 import ./rope { Rope, size_of }
+import ./roster { Roster }
 
 internal type Holder = nobody | handle | loan
 internal data Slot { holder: Holder, rope: Rope }
 
 // The pool edits the ropes in place.
-internal type Slots { pub entries: List<Slot> = [], vacant: List<Size> = [] }
+internal type Slots { pub entries: List<Slot> = [], pub readonly roster: Roster = Roster.new() }
 
 internal fn Slots.new() -> Slots {
   claim result.is_sound() and result.entries.is_empty()
@@ -19,7 +20,7 @@ internal fn Slots.used_count(self) -> Size {
 
   claim result == @in_use()
 
-  @entries.size - @vacant.size
+  @roster.count
 }
 
 // Whether a slot has this holder, and a string of this size.
@@ -50,13 +51,10 @@ internal fn Slots.add(edit self, holder: Holder, take rope: Rope) -> Size {
         == (old self).loans_of(id) + if holder == :loan { pieces_in(pieces, id) } else { 0 }
   }
 
-  if @vacant.pop() is some(slot) {
-    @entries[slot] = Slot { holder, rope: take rope }
-    return slot
-  }
-
-  @entries.push(Slot { holder, rope: take rope })
-  @entries.size - 1
+  slot = @roster.add()
+  entry = Slot { holder, rope: take rope }
+  if slot < @entries.size { @entries[slot] = take entry } else { @entries.push(take entry) }
+  slot
 }
 
 internal fn Slots.remove(edit self, slot: Size) -> Rope {
@@ -74,7 +72,7 @@ internal fn Slots.remove(edit self, slot: Size) -> Rope {
         == (old self).loans_of(id) - if was_lent { pieces_in(pieces, id) } else { 0 }
   }
 
-  @vacant.push(slot)
+  @roster.remove(slot)
   edit entry = @entries[slot]
   entry.holder = :nobody
   replace(edit entry.rope, :empty)
@@ -100,9 +98,9 @@ internal spec fn Slots.is_sound(self) -> Bool {
       and size_of(entry.rope.pieces()) <= max_size
       and if entry.holder == :nobody { entry.rope is :empty }
   })
-    and (every slot in @vacant { slot < @entries.size and @entries[slot].holder == :nobody })
-    and @vacant.all_distinct(slot => slot)
-    and @in_use() + @vacant.size == @entries.size
+    and @roster.limit() == @entries.size
+    and (every slot, entry in @entries { @roster.has(slot) == (entry.holder != :nobody) })
+    and @roster.count == @in_use()
 }
 
 internal spec fn Slots.lie_within(self, buffers: Buffers) -> Bool {

@@ -1,0 +1,77 @@
+// Gives out the indexes of a table, and lists those that are in use without going through the rest.
+
+internal type Roster {
+  // Every index that was ever given out, starting with the `count` that are in use.
+  order: List<Size> = [],
+  // Where each index is in `order`.
+  places: List<Size> = [],
+  pub readonly count: Size = 0,
+}
+  claim @count <= @order.size and @order.size == @places.size
+  claim every place, index in @order { index < @places.size and @places[index] == place }
+  claim every index, place in @places { place < @order.size and @order[place] == index }
+
+internal fn Roster.new() -> Roster {
+  claim result.limit() == 0 and result.count == 0
+
+  Roster {}
+}
+
+// The indexes that are in use, in no particular order.
+internal fn Roster.in_use(self) -> [Size] {
+  claim result == @members()
+
+  @order[..@count]
+}
+
+// Where an index is among those that are in use. That may change when another is removed.
+internal fn Roster.place_of(self, index: Int) -> Size {
+  proved require @has(index)
+
+  claim result == @place(index) and result < @count
+
+  @places[index]
+}
+
+// Returns the index that was removed last, or else a new one at the end of the table.
+internal fn Roster.add(edit self) -> Size {
+  claim not (old self).has(result) and @count == old @count + 1
+  claim result <= (old self).limit() and @limit() == max((old self).limit(), result + 1)
+  claim every index: Int { @has(index) == ((old self).has(index) or index == result) }
+
+  if @count == @order.size {
+    @order.push(@count)
+    @places.push(@count)
+  }
+
+  @count += 1
+  @order[@count - 1]
+}
+
+internal fn Roster.remove(edit self, index: Int) {
+  proved require @has(index)
+
+  claim @count == old @count - 1 and @limit() == (old self).limit()
+  claim every other: Int { @has(other) == ((old self).has(other) and other != index) }
+
+  @count -= 1
+  (place, last) = (@places[index], @order[@count])
+  @order.swap(place, @count)
+  @places.swap(index, last)
+}
+
+// The claims above are written in terms of these definitions, which are never compiled.
+
+// The size of the table. Every index is below this.
+internal spec fn Roster.limit(self) -> Int { @places.size }
+
+internal spec fn Roster.has(self, index: Int) -> Bool {
+  0 <= index < @places.size and @places[index] < @count
+}
+
+internal spec fn Roster.members(self) -> [Size] { @order[..@count] }
+
+// An index that isn't in use has the place -1.
+internal spec fn Roster.place(self, index: Int) -> Int {
+  if @has(index) { @places[index] } else { -1 }
+}
