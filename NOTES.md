@@ -29,6 +29,8 @@
     need, rounded down.
 15. Making room compacts a buffer that's more than half visible only if the better ones didn't free
     enough for that.
+16. What a pool once held doesn't slow it now. Making room, being refused, asking for the room,
+    measuring and compacting take time only for what's in it.
 
 ## Other rules
 - A call that fails with `OutOfRange` changes nothing. If a write's end is beyond the largest Int,

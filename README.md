@@ -118,9 +118,10 @@ buffers. `handle.size` is its length. Everything else is a method of the pool.
 - **Don't truncate a list before you adopt it.** `adopt` doesn't copy, and doesn't count spare
   capacity, so compaction never frees that. Adopt the whole buffer and `trim` the handle, or use
   `copy_in`.
-- **Memory held means the buffers' bytes.** The pool's tables take about 50 bytes more for each
-  handle, and 70 for each buffer. They stay at their largest size, and are reused. So after a
-  million small buffers have come and gone, each with a handle, an empty pool takes about 119 MiB.
+- **Memory held means the buffers' bytes.** The pool's tables take about 60 bytes more for each
+  handle, and 80 for each buffer. They stay at their largest size, and are reused. So after a
+  million small buffers have come and gone, each with a handle, an empty pool takes about 130 MiB.
+  That costs no time, since no call goes through the entries that aren't in use.
 - **You can write before or after you cut.** Either way, one write raises the memory held by at most
   its own size plus 8,190. The bytes that it replaced stay in their old buffer, and `compact` can
   free them once nothing sees them.
@@ -248,6 +249,7 @@ run out of memory. The proofs also rely on the compiler to stop a handle from be
   are more than half full are quick too (bench/stalls.stet, which test/no_stalls.sh runs).
 - That the read loop above keeps the latest headers, and that no read costs it more than a few
   passes through the pool (tests/read_loop.tests and bench/stalls.stet).
+- That what a pool once held doesn't slow it now (tests/costs.tests and bench/stalls.stet).
 - That gathering copies a string just once (tests/gather.tests), and is quick for one of many pieces
   (test/gather_many_pieces.stet).
 - That a join merges pieces which are adjacent.

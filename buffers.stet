@@ -1,5 +1,5 @@
 // The backing buffers, each with a count of the pieces that refer to it.
-import ./roster { Roster }
+import ./roster { Roster, sum_over_members }
 
 // The largest Size.
 internal const max_size = 1 << 56
@@ -83,8 +83,24 @@ internal fn Buffers.new() -> Buffers {
   Buffers {}
 }
 
-// Every id is below this.
-internal fn Buffers.id_limit(self) -> Size { @entries.size }
+// How many buffers are alive. Each has a place below this, which it keeps until a buffer is freed.
+internal fn Buffers.count(self) -> Size { @roster.count }
+
+internal fn Buffers.id_at(self, place: Int) -> BufferId {
+  proved require 0 <= place < @count()
+
+  claim result == @occupant(place) and @reference_count(result) > 0 and @place(result) == place
+
+  BufferId(@roster.in_use()[place])
+}
+
+internal fn Buffers.place_of(self, id: BufferId) -> Size {
+  proved require @reference_count(id) > 0
+
+  claim result == @place(id) and result < @count() and @occupant(result) == id
+
+  @roster.place_of(Int(id))
+}
 
 // The buffers that are alive.
 internal fn Buffers.ids(self) -> List<BufferId> {
@@ -95,14 +111,7 @@ internal fn Buffers.ids(self) -> List<BufferId> {
 
   claim result.all_distinct(id => id)
 
-  var ids = List<BufferId>()
-  for id, buffer in @entries {
-    invariant every earlier in ids { Int(earlier) < id and @reference_count(earlier) > 0 }
-
-    if buffer.references > 0 { ids.push(BufferId(id)) }
-  }
-
-  ids
+  @roster.in_use().map(id => BufferId(id))
 }
 
 internal fn Buffers.bytes(self, id: BufferId) -> [u8] {
@@ -252,7 +261,7 @@ internal fn Buffers.shrink(edit self, id: BufferId, take bytes: List<u8>) {
   claim @content(id) == old bytes and @reference_count(id) == (old self).reference_count(id)
   claim @bytes_held == old @bytes_held - (old self).content(id).size + old bytes.size
   claim @differs_only_in(id, old self) and @has_the_loans_of(old self)
-  claim @id_limit() == (old self).id_limit()
+  claim @id_limit() == (old self).id_limit() and @has_the_places_of(old self)
 
   @bytes_held -= @bytes(id).size - bytes.size
   @entries[Int(id)].storage = :editable(take bytes)
@@ -266,6 +275,20 @@ spec fn Storage.content(self) -> [u8] {
     :editable(bytes) => bytes
     :frozen(bytes) => bytes.value
   }
+}
+
+// Every id is below this. It follows the most that the pool ever held, so it's only for claims.
+internal spec fn Buffers.id_limit(self) -> Size { @entries.size }
+
+internal spec fn Buffers.place(self, id: BufferId) -> Int { @roster.place(Int(id)) }
+
+// The buffer at a place, or else an id that has no entry.
+internal spec fn Buffers.occupant(self, place: Int) -> BufferId {
+  BufferId(if 0 <= place < @roster.count { @roster.members()[place] } else { -1 })
+}
+
+internal spec fn Buffers.has_the_places_of(self, before: Buffers) -> Bool {
+  every id: BufferId { @place(id) == before.place(id) }
 }
 
 internal spec fn Buffers.has_entry(self, id: BufferId) -> Bool { 0 <= Int(id) < @entries.size }
@@ -364,4 +387,13 @@ internal spec fn Buffers.only_freed_since(self, before: Buffers) -> Bool {
 internal proof fn bytes_held_adds_up(buffers: Buffers) {
   claim buffers.bytes_held
     == range_list(0, buffers.id_limit()).sum(n => buffers.content(BufferId(n)).size)
+}
+
+internal proof fn sum_over_places(buffers: Buffers, amount: fn(BufferId) -> Int) {
+  require every id: BufferId { buffers.reference_count(id) > 0 or amount(id) == 0 }
+
+  claim range_list(0, buffers.count()).sum(place => amount(buffers.occupant(place)))
+    == range_list(0, buffers.id_limit()).sum(n => amount(BufferId(n)))
+
+  sum_over_members(buffers.roster, n => amount(BufferId(n)))
 }

@@ -11,7 +11,7 @@ pub fn Pool.usage(self) -> List<BufferUsage> {
   claim result.size == ids.size and every i, id in ids { @has_usage(id, result[i]) }
 
   survey = Survey.new(@buffers, @slots)
-  @buffers.ids().map(id => @measure(survey, id))
+  List.filled_by(@buffers.count(), place => @measure(survey, place))
 }
 
 // How many of the bytes held can be seen. The rest is what compaction could free.
@@ -20,14 +20,15 @@ pub fn Pool.bytes_visible(self) -> Size {
 
   survey = Survey.new(@buffers, @slots)
   var visible = 0
-  for id in 0..@buffers.id_limit() {
-    invariant visible == range_list(0, id).sum(n => @visible_in(BufferId(n)))
+  for place in 0..@buffers.count() {
+    invariant visible == range_list(0, place).sum(n => @visible_in(@buffers.occupant(n)))
 
-    proof no_more_is_visible_than_held(self, id + 1)
-    visible += @measure(survey, BufferId(id)).visible
+    proof no_more_is_visible_than_held(self, place + 1)
+    visible += @measure(survey, place).visible
   }
 
-  proof no_more_is_visible_than_held(self, @buffers.id_limit())
+  proof no_more_is_visible_than_held(self, @buffers.count())
+  proof sum_over_places(@buffers, id => @visible_in(id))
   visible
 }
 
@@ -92,9 +93,7 @@ pub fn Pool.compact(edit self, allowance: Size) -> Savings {
 // Compacts each buffer in a plan.
 fn Pool.carry_out(edit self, plan: [Candidate], survey: Survey) -> Savings {
   proved require are_distinct(plan) and every candidate in plan { @describes(candidate) }
-  proved require every candidate in plan {
-    survey.has_group(candidate.id) and @is_ready(candidate, survey.group(candidate.id))
-  }
+  proved require every candidate in plan { @is_ready_in(survey, candidate) }
 
   claim @keeps_all(old self) and every loan: Loan { @keeps_loan(old self, loan) }
   claim @handles_gained(old self) == 0 and @has_carried_out(old self, plan)
@@ -113,10 +112,10 @@ fn Pool.carry_out(edit self, plan: [Candidate], survey: Survey) -> Savings {
     invariant @keeps_all(old self) and every loan: Loan { @keeps_loan(old self, loan) }
 
     // One survey serves for the whole plan, since a move leaves the other buffers' pieces alone.
-    invariant every i in done..plan.size { @is_ready(plan[i], survey.group(plan[i].id)) }
+    invariant every i in done..plan.size { @is_ready_in(survey, plan[i]) }
 
     id = candidate.id
-    @move_survivors(candidate, survey.of(id), edit starts)
+    @move_survivors(candidate, survey.at(@buffers.place_of(id)), edit starts)
     savings.buffers_compacted += 1
     savings.bytes_copied += @buffers.bytes(id).size
   }
@@ -130,27 +129,23 @@ fn Pool.candidates(self, survey: Survey) -> List<Candidate> {
   proved require survey.covers(@buffers, @slots)
 
   claim are_distinct(result) and @has_candidates(result)
-  claim every candidate in result {
-    survey.has_group(candidate.id) and @is_ready(candidate, survey.group(candidate.id))
-  }
+  claim every candidate in result { @is_ready_in(survey, candidate) }
 
-  ids = @buffers.ids()
   var candidates = List<Candidate>()
-  for done, id in ids {
+  for place in 0..@buffers.count() {
     invariant are_distinct(candidates) and every candidate in candidates { @describes(candidate) }
-    invariant every i in 0..done {
-      if @is_worth_moving(ids[i]) { names(candidates, ids[i]) }
+    invariant every id: BufferId {
+      if @is_worth_moving(id) and @buffers.place(id) < place { names(candidates, id) }
     }
 
     invariant every candidate in candidates {
-      ids[..done].has(candidate.id)
-        and survey.has_group(candidate.id)
-        and @is_ready(candidate, survey.group(candidate.id))
+      @buffers.place(candidate.id) < place and @is_ready_in(survey, candidate)
     }
 
-    usage = @measure(survey, id)
+    usage = @measure(survey, place)
     if usage.is_lent or usage.visible == usage.size { continue }
-    proof survey_measures(self, survey.group(id), id)
+    id = @buffers.id_at(place)
+    proof survey_measures(self, survey.group(place), id)
     proof live_buffers_are_seen(self, id)
     candidates.push(Candidate { id, cost: usage.visible, gain: usage.size - usage.visible })
   }
@@ -176,6 +171,7 @@ fn Pool.move_survivors(
   claim @bytes_held() == (old self).bytes_held() - candidate.gain
   claim @buffers.differs_only_in(moved, (old self).buffers)
     and @buffers.has_the_loans_of((old self).buffers)
+    and @buffers.has_the_places_of((old self).buffers)
   claim moves_only(moved, (old self).slots, @slots)
 
   id = candidate.id
@@ -210,12 +206,14 @@ fn repoint_all(edit slots: Slots, id: BufferId, sightings: [Sighting], starts: [
   }
 }
 
-fn Pool.measure(self, survey: Survey, id: BufferId) -> BufferUsage {
-  proved require survey.covers(@buffers, @slots) and @buffers.has_entry(id)
+// Measures the buffer at a place.
+fn Pool.measure(self, survey: Survey, place: Size) -> BufferUsage {
+  proved require survey.covers(@buffers, @slots) and place < @buffers.count()
 
-  claim @has_usage(id, result)
+  claim @has_usage(@buffers.occupant(place), result)
 
-  proof survey_measures(self, survey.group(id), id)
+  id = @buffers.id_at(place)
+  proof survey_measures(self, survey.group(place), id)
   size = @buffers.bytes(id).size
-  BufferUsage { size, visible: visible_size(size, survey.of(id)), is_lent: @buffers.is_lent(id) }
+  BufferUsage { size, visible: visible_size(size, survey.at(place)), is_lent: @buffers.is_lent(id) }
 }

@@ -56,8 +56,8 @@ internal fn Roster.remove(edit self, index: Int) {
 
   @count -= 1
   (place, last) = (@places[index], @order[@count])
-  @order.swap(place, @count)
-  @places.swap(index, last)
+  (@order[place], @places[last]) = (last, place)
+  (@order[@count], @places[index]) = (index, @count)
 }
 
 // The claims above are written in terms of these definitions, which are never compiled.
@@ -74,4 +74,32 @@ internal spec fn Roster.members(self) -> [Size] { @order[..@count] }
 // An index that isn't in use has the place -1.
 internal spec fn Roster.place(self, index: Int) -> Int {
   if @has(index) { @places[index] } else { -1 }
+}
+
+// A total over the table can leave out the entries that aren't in use, if they add nothing.
+internal proof fn sum_over_members(roster: Roster, amount: fn(Int) -> Int) {
+  require every index in 0..roster.limit() { roster.has(index) or amount(index) == 0 }
+
+  claim roster.members().sum(index => amount(index))
+    == range_list(0, roster.limit()).sum(index => amount(index))
+
+  sum_over_first(roster, roster.count, amount)
+}
+
+proof fn sum_over_first(roster: Roster, count: Int, amount: fn(Int) -> Int) {
+  require 0 <= count <= roster.count
+
+  claim roster.order[..count].sum(index => amount(index))
+    == range_list(0, roster.limit())
+      .sum(index => if 0 <= roster.place(index) < count { amount(index) } else { 0 })
+
+  if count > 0 {
+    sum_over_first(roster, count - 1, amount)
+    sum_differs_at(
+      range_list(0, roster.limit()),
+      roster.order[count - 1],
+      index => if 0 <= roster.place(index) < count { amount(index) } else { 0 },
+      index => if 0 <= roster.place(index) < count - 1 { amount(index) } else { 0 },
+    )
+  }
 }

@@ -12,7 +12,9 @@ must only panic explicitly
 part ceiling, compaction, loans, terms, proofs/slices, proofs/ceiling, proofs/compaction
 
 import clock { random_id }
-import ./buffers { BufferId, Buffers, Piece, bytes_held_adds_up, overwritten, pieces_in }
+import ./buffers {
+  BufferId, Buffers, Piece, bytes_held_adds_up, overwritten, pieces_in, sum_over_places,
+}
 import ./plan {
   Candidate, are_distinct, choose, choose_to_free, frees_more, gain_ahead_of, gain_of,
   spent_ahead_of,

@@ -1,5 +1,6 @@
 // Finding the pieces that lie in each buffer.
 import ./buffers { BufferId, Buffers, pieces_in }
+import ./roster { sum_over_members }
 import ./sightings { Sighting }
 import ./slots { Slots }
 
@@ -9,7 +10,7 @@ part proofs/survey
 // made afresh each time, so that cutting and joining have no index to keep up.
 internal type Survey {
   sightings: List<Sighting>,
-  // The group of buffer n is from bounds[n] up to bounds[n + 1].
+  // The group of the buffer at place n is from bounds[n] up to bounds[n + 1].
   bounds: List<Size>,
 }
 
@@ -17,64 +18,77 @@ internal type Survey {
 // end of its group, and moves down as the group is filled.
 internal fn Survey.new(buffers: Buffers, slots: Slots) -> Survey {
   proved require every id: BufferId { buffers.reference_count(id) == slots.references_to(id) }
-  proved require slots.lie_within(buffers)
+  proved require slots.is_sound() and slots.lie_within(buffers)
 
   claim result.covers(buffers, slots)
 
   var bounds = group_ends(buffers)
   spec ends = bounds
   var sightings =
-    List.filled(bounds[buffers.id_limit()], Sighting { start: 0, end: 0, slot: 0, index: 0 })
-  for slot, entry in reverse slots.entries {
-    invariant are_filled_from(slot, 0, sightings, bounds, ends, slots)
+    List.filled(bounds[buffers.count()], Sighting { start: 0, end: 0, slot: 0, index: 0 })
+  proof nothing_is_filled(sightings, ends, buffers, slots)
+  for turn, slot in reverse slots.roster.in_use() {
+    invariant are_filled_from(turn, 0, sightings, bounds, ends, buffers, slots)
 
-    for index in reverse 0..entry.rope.piece_count() {
-      invariant are_filled_from(slot, index, sightings, bounds, ends, slots)
+    rope = slots.entries[slot].rope
+    proof next_turn(turn, sightings, bounds, ends, buffers, slots)
+    for index in reverse 0..rope.piece_count() {
+      invariant are_filled_from(turn, index, sightings, bounds, ends, buffers, slots)
 
       spec (old_sightings, old_bounds) = (sightings, bounds)
-      piece = entry.rope.piece(index)
-      proof piece_has_room(slots, slot, index)
-      edit bound = bounds[Int(piece.buffer)]
+      piece = rope.piece(index)
+      proof piece_has_room(slots, turn, index)
+      edit bound = bounds[buffers.place_of(piece.buffer)]
       bound -= 1
       sighting = Sighting { start: piece.start, end: piece.end(), slot, index }
       sightings[bound] = sighting
-      proof one_more_is_filled(sighting, old_sightings, old_bounds, sightings, bounds, ends, slots)
+      proof one_more_is_filled(
+        turn, sighting, old_sightings, old_bounds, sightings, bounds, ends, buffers, slots,
+      )
     }
   }
 
-  prove every n in 0..buffers.id_limit() { bounds[n + 1] == ends[n] }
+  prove every n in 0..buffers.count() { bounds[n + 1] == ends[n] }
   var survey = Survey { sightings, bounds }
   spec unsorted = survey
   survey.sort_groups()
   prove every id: BufferId {
-    if buffers.has_entry(id) { is_survey_of(survey.group(id), slots, id) }
+    if buffers.reference_count(id) > 0 { is_survey_of(survey.group(buffers.place(id)), slots, id) }
   } by {
-    sorting_loses_nothing(survey.group(id), unsorted.group(id), slots, id)
+    sorting_loses_nothing(
+      survey.group(buffers.place(id)),
+      unsorted.group(buffers.place(id)),
+      slots,
+      id,
+    )
   }
 
   survey
 }
 
-internal fn Survey.of(self, id: BufferId) -> [Sighting] {
-  proved require @has_group(id)
+// The sightings of the buffer at a place.
+internal fn Survey.at(self, place: Size) -> [Sighting] {
+  proved require @has_group(place)
 
-  claim result == @group(id)
+  claim result == @group(place)
 
-  @sightings[@bounds[Int(id)]..@bounds[Int(id) + 1]]
+  @sightings[@bounds[place]..@bounds[place + 1]]
 }
 
 // Returns where each buffer's group ends, and then the total once more.
 fn group_ends(buffers: Buffers) -> List<Size> {
-  claim result.size == buffers.id_limit() + 1 and is_ascending(result)
+  claim result.size == buffers.count() + 1 and is_ascending(result)
   claim every n, end in result {
-    end == group_start(result, n) + buffers.reference_count(BufferId(n))
+    end == group_start(result, n) + buffers.reference_count(buffers.occupant(n))
   }
 
   var ends = List<Size>(), total: Size = 0
-  for id in 0..buffers.id_limit() {
-    invariant ends.size == id and total == group_start(ends, id) and is_ascending(ends)
+  ends.reserve_exact(buffers.count() + 1)
+  for place in 0..buffers.count() {
+    invariant ends.size == place and total == group_start(ends, place) and is_ascending(ends)
 
-    total = Size.of(total + buffers.references(BufferId(id))) else panic("the pieces fit in memory")
+    references = buffers.references(buffers.id_at(place))
+    total = Size.of(total + references) else panic("the pieces fit in memory")
     ends.push(total)
   }
 
@@ -86,62 +100,50 @@ fn Survey.sort_groups(edit self) {
   proved require is_ascending(@bounds) and every bound in @bounds { bound <= @sightings.size }
 
   claim @bounds == old @bounds and @sightings.size == old @sightings.size
-  claim every n in 0..@bounds.size - 1 {
-    is_sorted_from(@group(BufferId(n)), (old self).group(BufferId(n)))
-  }
+  claim every n in 0..@bounds.size - 1 { is_sorted_from(@group(n), (old self).group(n)) }
 
-  for id in 0..@bounds.size - 1 {
+  for place in 0..@bounds.size - 1 {
     invariant @sightings.size == old @sightings.size
-      and (@bounds.size == 0 or @sightings[@bounds[id]..] == (old @sightings)[@bounds[id]..])
-    invariant every n in 0..id {
-      is_sorted_from(@group(BufferId(n)), (old self).group(BufferId(n)))
-    }
+      and (@bounds.size == 0 or @sightings[@bounds[place]..] == (old @sightings)[@bounds[place]..])
+    invariant every n in 0..place { is_sorted_from(@group(n), (old self).group(n)) }
 
-    @sightings[@bounds[id]..@bounds[id + 1]].sort_by_int(sighting => sighting.start)
+    // Most buffers have one piece, and even a sort of one isn't free.
+    edit group = @sightings[@bounds[place]..@bounds[place + 1]]
+    if group.size > 1 { group.sort_by_int(sighting => sighting.start) }
   }
 }
 
 // The claims above are written in terms of these definitions, which are never compiled.
 
-internal spec fn Survey.has_group(self, id: BufferId) -> Bool {
-  0 <= Int(id) < @bounds.size - 1 and @bounds[Int(id)] <= @bounds[Int(id) + 1] <= @sightings.size
+internal spec fn Survey.has_group(self, place: Int) -> Bool {
+  0 <= place < @bounds.size - 1 and @bounds[place] <= @bounds[place + 1] <= @sightings.size
 }
 
-internal spec fn Survey.group(self, id: BufferId) -> [Sighting] {
-  if @has_group(id) { @sightings[@bounds[Int(id)]..@bounds[Int(id) + 1]] } else { [] }
+internal spec fn Survey.group(self, place: Int) -> [Sighting] {
+  if @has_group(place) { @sightings[@bounds[place]..@bounds[place + 1]] } else { [] }
 }
 
 internal spec fn Survey.covers(self, buffers: Buffers, slots: Slots) -> Bool {
   every id: BufferId {
-    if buffers.has_entry(id) { @has_group(id) and is_survey_of(@group(id), slots, id) }
+    if buffers.reference_count(id) > 0 {
+      @has_group(buffers.place(id)) and is_survey_of(@group(buffers.place(id)), slots, id)
+    }
   }
 }
 
 // Whether a group has every piece that lies in a buffer and no other, in order of their starts.
 internal spec fn is_survey_of(group: [Sighting], slots: Slots, id: BufferId) -> Bool {
-  is_in_order(group) and lists_pieces_from(0, 0, group, slots, id)
+  is_in_order(group)
+    and (every sighting in group { is_sighting_of(sighting, slots, id) })
+    and every slot in 0..slots.entries.size {
+      every index, piece in slots.pieces(slot) {
+        if piece.buffer == id { lists(group, slot, index) }
+      }
+    }
 }
 
 spec fn is_in_order(group: [Sighting]) -> Bool {
   every i in 1..group.size { group[i - 1].start <= group[i].start }
-}
-
-// Whether a group is all of pieces in a buffer, and has each one from this slot and index on.
-spec fn lists_pieces_from(
-  first_slot: Int,
-  first_index: Int,
-  group: [Sighting],
-  slots: Slots,
-  id: BufferId,
-) -> Bool {
-  (every sighting in group { is_sighting_of(sighting, slots, id) })
-    and every slot in first_slot..slots.entries.size {
-      every index, piece in slots.pieces(slot) {
-        if piece.buffer == id and (slot > first_slot or index >= first_index) {
-          lists(group, slot, index)
-        }
-      }
-    }
 }
 
 internal spec fn is_sighting_of(sighting: Sighting, slots: Slots, id: BufferId) -> Bool {

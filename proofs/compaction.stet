@@ -21,6 +21,11 @@ spec fn Pool.is_ready(self, candidate: Candidate, sightings: [Sighting]) -> Bool
     and candidate.cost + candidate.gain == size
 }
 
+spec fn Pool.is_ready_in(self, survey: Survey, candidate: Candidate) -> Bool {
+  place = @buffers.place(candidate.id)
+  survey.has_group(place) and @is_ready(candidate, survey.group(place))
+}
+
 // Whether all that has changed is where the pieces of one buffer start.
 spec fn moves_only(id: BufferId, before: Slots, after: Slots) -> Bool {
   after.entries.size == before.entries.size and every slot in 0..before.entries.size {
@@ -81,16 +86,19 @@ proof fn a_seen_byte_counts(pool: Pool, id: BufferId, at: Int) {
   prove positions[at] == at
 }
 
-proof fn no_more_is_visible_than_held(pool: Pool, limit: Int) {
-  require 0 <= limit <= pool.buffers.id_limit()
+proof fn no_more_is_visible_than_held(pool: Pool, places: Int) {
+  require 0 <= places <= pool.buffers.count()
 
-  claim 0 <= range_list(0, limit).sum(n => pool.visible_in(BufferId(n))) <= pool.buffers.bytes_held
+  claim 0
+    <= range_list(0, places).sum(n => pool.visible_in(pool.buffers.occupant(n)))
+    <= pool.buffers.bytes_held
 
   bytes_held_adds_up(pool.buffers)
+  sum_over_places(pool.buffers, id => pool.buffers.content(id).size)
   sum_le(
-    range_list(0, limit),
-    n => pool.visible_in(BufferId(n)),
-    n => pool.buffers.content(BufferId(n)).size,
+    range_list(0, places),
+    n => pool.visible_in(pool.buffers.occupant(n)),
+    n => pool.buffers.content(pool.buffers.occupant(n)).size,
   )
 }
 
