@@ -83,7 +83,7 @@ internal fn Buffers.new() -> Buffers {
   Buffers {}
 }
 
-// How many buffers are alive. Each has a place below this, which it keeps until a buffer is freed.
+// How many buffers are alive. Each has a place below this, until a buffer is added or freed.
 internal fn Buffers.count(self) -> Size { @roster.count }
 
 internal fn Buffers.id_at(self, place: Int) -> BufferId {

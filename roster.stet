@@ -17,14 +17,15 @@ internal fn Roster.new() -> Roster {
   Roster {}
 }
 
-// The indexes that are in use, in no particular order.
+// The indexes that are in use. Each of those below `count` is at its own place, so that going
+// through them mostly goes through the table's memory in order, however they came and went.
 internal fn Roster.in_use(self) -> [Size] {
   claim result == @members()
 
   @order[..@count]
 }
 
-// Where an index is among those that are in use. That may change when another is removed.
+// Where an index is among those that are in use. That may change when another comes or goes.
 internal fn Roster.place_of(self, index: Int) -> Size {
   proved require @has(index)
 
@@ -44,8 +45,12 @@ internal fn Roster.add(edit self) -> Size {
     @places.push(@count)
   }
 
+  newest = @count
+  index = @order[newest]
   @count += 1
-  @order[@count - 1]
+  if index < newest { @move(index, index) }
+  if index != newest and @places[newest] < @count { @move(newest, newest) }
+  index
 }
 
 internal fn Roster.remove(edit self, index: Int) {
@@ -55,9 +60,16 @@ internal fn Roster.remove(edit self, index: Int) {
   claim every other: Int { @has(other) == ((old self).has(other) and other != index) }
 
   @count -= 1
-  (place, last) = (@places[index], @order[@count])
-  (@order[place], @places[last]) = (last, place)
-  (@order[@count], @places[index]) = (index, @count)
+  @move(index, @count)
+}
+
+// Puts an index at a place, and whichever was there where this one was.
+inline fn Roster.move(edit self, index: Size, place: Size) {
+  proved require index < @places.size and place < @order.size
+
+  (other, other_place) = (@order[place], @places[index])
+  (@order[other_place], @places[other]) = (other, other_place)
+  (@order[place], @places[index]) = (index, place)
 }
 
 // The claims above are written in terms of these definitions, which are never compiled.

@@ -20,6 +20,8 @@ test "a roster lists just what's in use, each at its place" (steps: List<u8?>) {
     }
 
     expect roster.in_use().sorted() == expected[..].sorted()
-    for place, index in roster.in_use() { expect roster.place_of(index) == place }
+    for place, index in roster.in_use() {
+      expect roster.place_of(index) == place and (index == place or index >= roster.count)
+    }
   }
 }
