@@ -1,7 +1,7 @@
 // Sends a pool the kinds of traffic that could stall it at its ceiling, at their full size.
-import slices { Handle, Loan, Pool, RoomMade }
+import slices { Handle, Loan, NoRoom, Pool, RoomMade }
 import tasks
-import /demo/read_loop { keep_headers }
+import /demo/read_loop { keep_header, keep_headers }
 
 // The limit stops a stall early, and doesn't count the time that other scripts take.
 fn must_be_quick<E: Copy>(name: Str, work: concurrent fn() fails E) fails E | tasks.StopReport {
@@ -73,6 +73,20 @@ fn read_one_large_after_many_small() {
 }
 
 fn read_on_when_full() { run_read_loop(100_000, 12_518, 16_712, _ => 65_536) }
+
+fn read_what_can_never_fit() {
+  var pool = pool_under(16 << 20), refusals = List<(Size, Size)>()
+  var headers = keep_headers(edit pool, 16_000, number => numbered(number, 65_536))
+  keep_header(edit pool, edit headers, numbered(16_000, 17_000_000)) catch NoRoom(refusal) {
+    refusals.push((refusal.need, refusal.room))
+  }
+
+  if headers.size != 16_000 { panic("only {headers.size} headers are left") }
+  if refusals != [(17_000_000, 777_216)] { panic("the refusals were {refusals}") }
+  keep_header(edit pool, edit headers, numbered(16_000, 65_536))
+  if headers.size != 16_001 { panic("the next read left {headers.size} headers") }
+  check_headers(pool, headers, 16_001, _ => 65_536)
+}
 
 type Prelude = no_burst | burst | burst_but_the_last
 
@@ -147,6 +161,7 @@ fn main() {
   must_be_quick("only the latest of those packets", () => keep_the_latest_packets())
   must_be_quick("one large read after many small ones", () => read_one_large_after_many_small())
   must_be_quick("a read loop that stays full", () => read_on_when_full())
+  must_be_quick("a read that can never fit", () => read_what_can_never_fit())
   for prelude in Prelude.all {
     must_be_quick("large reads after {prelude}", () => keep_ids_after(prelude))
   }

@@ -1,6 +1,7 @@
 // Runs the read loop that README.md shows.
 import sim
 import slices { Handle, NoRoom, Pool }
+import system { FakeLog }
 import /demo/read_loop { keep_header, keep_headers }
 
 const read_size = 65_536
@@ -21,6 +22,18 @@ test "the read loop fails if a read could never fit" {
   var pool = Pool.new()
   pool.set_ceiling(read_size - 1)
   expect keep_headers(edit pool, 1, receive) fails NoRoom { need: 65_536, room: 65_535, .. }
+}
+
+test "the read loop reports a read that can never fit, and goes on with all of its headers" {
+  var pool = Pool.new(), log = FakeLog.new(), headers = Deque<Handle>()
+  pool.set_ceiling(5000)
+  sizes = [2000, 2000, 5001, 2000]
+  with Log = edit log {
+    headers = keep_headers(edit pool, 4, number => List.filled(sizes[number], u8(number)))
+  }
+
+  expect headers.map(header => pool.get(header, 0)) == [0, 1, 3]
+  expect log.lines == ["skipped read 2: the pool has no room for 5,001 bytes, only for 3,000"]
 }
 
 const ceiling = 12_000
