@@ -1,6 +1,6 @@
 // Runs the read loop that README.md shows.
 import sim
-import slices { Handle, NoRoom, Pool }
+import slices { Handle, Loan, NoRoom, Pool }
 import system { FakeLog }
 import /demo/read_loop { keep_header, keep_headers }
 
@@ -103,4 +103,54 @@ test "only a refusal loses headers, oldest first, and no more than it may" (traf
 
   expect headers.map(header => pool.to_list(header)) == expected
   expect pool.handle_count() == headers.size
+}
+
+// What a program did before a read. Giving up a header frees less if something else sees it too.
+type Earlier = read(u16) | other_string(u16) | slice_of_header(u8, u16) | loan_of_header(u8)
+type Past = List<Earlier> where it.size <= 12
+
+// The ceiling is high enough that none of these steps is refused.
+fn replay(past: Past, edit pool: Pool, edit loans: List<Loan>) -> Deque<Handle> {
+  var headers = Deque<Handle>()
+  {
+    pool.set_ceiling(13 * 1500)
+    keep_header(edit pool, edit headers, List.filled(1500, u8(0)))
+    for number, earlier in past {
+      match earlier {
+        :read(size) => keep_header(edit pool, edit headers, List.filled(size % 1500, u8(number)))
+        :other_string(size) => _ = pool.adopt(List.filled(size % 1500, u8(number)))
+        :slice_of_header(pick, size) => {
+          header = headers[Int(pick) % headers.size]
+          _ = pool.slice(header, 0, Int(size) % (header.size + 1))
+        }
+        :loan_of_header(pick) => loans.push(pool.lend(headers[Int(pick) % headers.size]))
+      }
+    }
+  } catch _ {
+    panic("every step fits")
+  }
+
+  headers
+}
+
+// Finds the largest read that could fit, by really giving up every header in another pool.
+fn room_without_headers(past: Past) -> Size {
+  var pool = Pool.new(), loans = List<Loan>()
+  for header in take replay(past, edit pool, edit loans).into_list() { pool.release(header) }
+  room = pool.room() else panic("there's a ceiling")
+  for loan in take loans { pool.give_back(loan) }
+  room
+}
+
+test "a read is refused just if it wouldn't fit without the headers, and loses none" (past: Past) {
+  var pool = Pool.new(), loans = List<Loan>(), is_refused = false
+  var headers = replay(past, edit pool, edit loans)
+  before = headers.map(header => pool.to_list(header))
+  too_much = each(0, 1, 100_000)
+  size = room_without_headers(past) + too_much
+  keep_header(edit pool, edit headers, List.filled(size, u8(255))) catch _ { is_refused = true }
+  for loan in take loans { pool.give_back(loan) }
+
+  expect is_refused == (too_much > 0)
+  if is_refused { expect headers.map(header => pool.to_list(header)) == before }
 }
