@@ -80,9 +80,9 @@ with `BelowFloor { floor }`.
 - **Making room** goes through every piece in the pool, sorts the buffers that have something to
   free, and copies what's visible in those that it compacts. It has no allowance, so one call may
   copy nearly as much as the ceiling.
-- **Being refused** copies no bytes, but goes through every piece in the pool, and so does `room()`.
-  So before you retry, free enough for many calls. The loop above gives up headers until the room is
-  the read's size plus a quarter of the ceiling.
+- **Being refused** copies no bytes, but goes through every piece in the pool, and so do `room` and
+  `room_without`. So before you retry, free enough for many calls. The loop above gives up headers
+  until the room is the read's size plus a quarter of the ceiling.
 - **Leave plenty of room above the floor.** With room for only one read, every read pays for a pass
   through the pool, and for two if it's refused first.
 - **The ceiling is on `bytes_held`.** It covers neither the pool's tables, nor the moment when a
@@ -111,6 +111,7 @@ buffers. `handle.size` is its length. Everything else is a method of the pool.
 | `compact(allowance)` | Copies at most that many bytes out of the buffers that free the most per byte, and returns the `Savings`. |
 | `set_ceiling(bytes)`, `ceiling()`, `remove_ceiling()` | Sets, reads or removes the limit on `bytes_held`. A new pool has none. |
 | `room()` | Returns the most that a call may need without being refused, or none if there's no ceiling. |
+| `room_without(handles)` | Returns what the room would be once the handles in a `Deque` were released. It releases nothing. |
 | `room_made()` | Returns running totals of the buffers that making room compacted, and the bytes that it copied and freed. They leave out `compact`, and outlast the ceiling. |
 
 - **Release every handle.** One that's only dropped keeps its bytes until the pool goes.
@@ -204,7 +205,8 @@ claims are at the top of each call, and terms.stet defines their words.
   The failure has that need and room, and the bytes that `adopt` was given. A write's need is just
   what it adds when it goes ahead.
 - **A ceiling is refused** just when it's below the floor. `room` is the ceiling less the floor, and
-  no allowance takes `compact` below the floor.
+  no allowance takes `compact` below the floor. `room_without` is the same for a floor that leaves
+  out the bytes which only those handles see, in buffers that aren't lent.
 - **Making room** changes no handle's bytes, and moves no lent buffer. A call that fits leaves the
   totals in `room_made` as they are.
 - **Once room has been made, the call fits with bytes to spare:** at least half of the room less its

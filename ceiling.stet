@@ -68,6 +68,36 @@ pub fn Pool.room(self) -> Size? {
   ceiling - @floor_from(@candidates(Survey.new(@buffers, @slots)))
 }
 
+// What `room` would return once these handles were released. That can be less than the room plus
+// their sizes, since another handle or a loan may keep their bytes.
+pub fn Pool.room_without(self, handles: Deque<Handle>) -> Size? {
+  claim if @ceiling is some(limit) {
+    result == limit - @total(id => @floor_in_without(id, handles.items()))
+  } else {
+    result is none
+  }
+
+  released = @slots_of(handles)
+  var room = try @ceiling
+  survey = Survey.new(@buffers, @slots)
+  for place in 0..@buffers.count() {
+    invariant @ceiling is some(limit)
+      and room
+        == limit
+          - range_list(0, place).sum(n => @floor_in_without(@buffers.occupant(n), handles.items()))
+
+    id = @buffers.id_at(place)
+    size = @buffers.bytes(id).size
+    others = survey.at(place).filter(sighting => not released.has(sighting.slot))
+    proof others_measure(self, survey.group(place), others, id, handles.items())
+    proof no_more_than_is_held(self, place + 1, other => @floor_in_without(other, handles.items()))
+    room -= if @buffers.is_lent(id) { size } else { visible_size(size, others) }
+  }
+
+  proof sum_over_places(@buffers, id => @floor_in_without(id, handles.items()))
+  room
+}
+
 // The running totals of making room. They leave out calls of `compact`.
 pub fn Pool.room_made(self) -> RoomMade {
   claim result == @room_made
@@ -132,6 +162,23 @@ fn Pool.floor_from(self, candidates: [Candidate]) -> Size {
 
   proof floor_leaves_out_the_waste(self, candidates)
   @bytes_held() - candidates.sum(candidate => candidate.gain)
+}
+
+fn Pool.slots_of(self, handles: Deque<Handle>) -> Set<Size> {
+  claim every slot: Size {
+    result.has(slot) == any handle in handles.items() { handle.slot == slot }
+  }
+
+  var slots = Set<Size>()
+  for done, handle in handles {
+    invariant every slot: Size {
+      slots.has(slot) == any i in 0..done { handles.items()[i].slot == slot }
+    }
+
+    slots.add(@slot_of(handle))
+  }
+
+  slots
 }
 
 fn RoomMade.add(edit self, savings: Savings) {

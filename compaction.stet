@@ -23,11 +23,11 @@ pub fn Pool.bytes_visible(self) -> Size {
   for place in 0..@buffers.count() {
     invariant visible == range_list(0, place).sum(n => @visible_in(@buffers.occupant(n)))
 
-    proof no_more_is_visible_than_held(self, place + 1)
+    proof no_more_than_is_held(self, place + 1, id => @visible_in(id))
     visible += @measure(survey, place).visible
   }
 
-  proof no_more_is_visible_than_held(self, @buffers.count())
+  proof no_more_than_is_held(self, @buffers.count(), id => @visible_in(id))
   proof sum_over_places(@buffers, id => @visible_in(id))
   visible
 }

@@ -170,6 +170,24 @@ pub spec fn Pool.floor(self) -> Int {
   @total(id => if @slots.loans_of(id) > 0 { @buffers.content(id).size } else { @visible_in(id) })
 }
 
+// What a buffer would add to the floor if these handles were released.
+spec fn Pool.floor_in_without(self, id: BufferId, handles: [Handle]) -> Int {
+  size = @buffers.content(id).size
+  if @slots.loans_of(id) > 0 {
+    size
+  } else {
+    range_list(0, size).count(at => @sees_without(id, at, handles))
+  }
+}
+
+spec fn Pool.sees_without(self, id: BufferId, at: Int, handles: [Handle]) -> Bool {
+  any slot in 0..@slots.entries.size {
+    (every handle in handles { handle.slot != slot }) and any piece in @slots.pieces(slot) {
+      piece.buffer == id and piece.start <= at < piece.start + piece.size
+    }
+  }
+}
+
 // Whether this many more bytes would be within the ceiling as things stand.
 spec fn Pool.fits(self, need: Int) -> Bool {
   if @ceiling is some(limit) { @buffers.bytes_held + need <= limit }

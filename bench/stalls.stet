@@ -139,9 +139,8 @@ fn make_every_pass_after(hoard: Hoard) {
   for round in 1..=50_000 {
     var id = pool.adopt(List.filled(94, u8(1)))
     pool.trim(edit id, 0, 2)
-    if pool.room() != 92 or pool.bytes_visible() != 8 or pool.usage().size != 7 {
-      panic("the pool is measured wrongly")
-    }
+    if pool.room() != 92 or pool.room_without(Deque()) != 92 { panic("the room is wrong") }
+    if pool.bytes_visible() != 8 or pool.usage().size != 7 { panic("the usage is wrong") }
 
     pool.release(pool.copy_in("x"))
     if pool.room_made().buffers_compacted != round { panic("room wasn't made") }

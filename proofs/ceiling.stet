@@ -112,3 +112,28 @@ proof fn need_outlasts_making_room(before: Pool, after: Pool, slot: Int, at: Int
 
   same_shape_copies_the_same(before.buffers, had, [], after.buffers, has, [], at, size)
 }
+
+proof fn others_measure(
+  pool: Pool,
+  sightings: [Sighting],
+  others: [Sighting],
+  id: BufferId,
+  handles: [Handle],
+) {
+  spec size = pool.buffers.content(id).size
+
+  require is_survey_of(sightings, pool.slots, id)
+  require every sighting in others {
+    sightings.has(sighting) and every handle in handles { handle.slot != sighting.slot }
+  }
+
+  require every sighting in sightings {
+    others.has(sighting) or any handle in handles { handle.slot == sighting.slot }
+  }
+
+  claim every sighting in others { sighting.end <= size }
+  claim seen_below(others, size)
+    == range_list(0, size).count(at => pool.sees_without(id, at, handles))
+
+  prove every at in 0..size { is_seen(others, at) == pool.sees_without(id, at, handles) }
+}

@@ -86,18 +86,19 @@ proof fn a_seen_byte_counts(pool: Pool, id: BufferId, at: Int) {
   prove positions[at] == at
 }
 
-proof fn no_more_is_visible_than_held(pool: Pool, places: Int) {
+proof fn no_more_than_is_held(pool: Pool, places: Int, amount: fn(BufferId) -> Int) {
   require 0 <= places <= pool.buffers.count()
+  require every id: BufferId { 0 <= amount(id) <= pool.buffers.content(id).size }
 
   claim 0
-    <= range_list(0, places).sum(n => pool.visible_in(pool.buffers.occupant(n)))
+    <= range_list(0, places).sum(n => amount(pool.buffers.occupant(n)))
     <= pool.buffers.bytes_held
 
   bytes_held_adds_up(pool.buffers)
   sum_over_places(pool.buffers, id => pool.buffers.content(id).size)
   sum_le(
     range_list(0, places),
-    n => pool.visible_in(pool.buffers.occupant(n)),
+    n => amount(pool.buffers.occupant(n)),
     n => pool.buffers.content(pool.buffers.occupant(n)).size,
   )
 }

@@ -42,6 +42,22 @@ test "the room counts all of a lent buffer, and only what's visible of another" 
   expect pool.room() == 840 and pool.bytes_held() == 300
 }
 
+test "the room without some handles counts only the bytes that nothing else keeps" {
+  var pool = Pool.new(), handles = Deque<Handle>()
+  for size in [1, 20, 300] { handles.push_back(adopt_and_trim(edit pool, 400, size)) }
+  expect pool.room_without(handles) is none
+
+  pool.set_ceiling(2000)
+  expect pool.room_without(Deque()) == 1679 and pool.room_without(handles) == 2000
+  handles.push_back(pool.share(handles[2]))
+  _ = pool.slice(handles[2], 10, 15)
+  expect pool.room_without(handles) == 1995
+
+  loan = pool.lend(handles[0])
+  expect pool.room_without(handles) == 1595 and pool.bytes_held() == 1200
+  pool.give_back(loan)
+}
+
 test "lowering the ceiling compacts what's at most half visible, and then only what it must" {
   var pool = Pool.new(), kept = List<Handle>()
   for size in [900, 600, 500, 100] { kept.push(adopt_and_trim(edit pool, 1000, size)) }

@@ -105,6 +105,7 @@ fn costs_of_passes(edit pool: Pool) -> List<Int> {
     sim.bytes_allocated(() => { _ = pool.usage() }),
     sim.bytes_allocated(() => { _ = pool.bytes_visible() }),
     sim.bytes_allocated(() => { _ = pool.room() }),
+    sim.bytes_allocated(() => { _ = pool.room_without(Deque()) }),
     sim.bytes_allocated(() => {
       pool.set_ceiling(0) catch _ {}
     }),

@@ -26,6 +26,7 @@ type Call =
   | get
   | to_list
   | chunks
+  | room_without
   | lend
   | give_back
 
@@ -61,6 +62,7 @@ fn misuse(call: Call) {
       :get => _ = ours.get(foreign, -1)
       :to_list => _ = ours.to_list(foreign)
       :chunks => _ = ours.chunks(foreign)
+      :room_without => _ = ours.room_without(Deque.of([foreign]))
       :lend => ours.give_back(ours.lend(foreign))
       :give_back => {}
     }
