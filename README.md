@@ -41,14 +41,20 @@ it for each call.
 // Keeps the first 1,000 bytes of each read, for as many of the latest as there's room for.
 pub fn keep_headers(edit pool: Pool, reads: Int, receive: fn(Int) -> List<u8>) -> Deque<Handle> {
   var headers = Deque<Handle>()
-  for number in 0..reads { keep_header(edit pool, edit headers, receive(number)) }
+  for number in 0..reads {
+    keep_header(edit pool, edit headers, receive(number)) catch NoRoom(refusal) {
+      Log.line("skipped read {number}: {refusal}")
+    }
+  }
+
   headers
 }
 
+// Fails with NoRoom, and keeps every header, if the read wouldn't fit even without them.
 pub fn keep_header(edit pool: Pool, edit headers: Deque<Handle>, take buffer: List<u8>) {
   loop {
     var header = pool.adopt(buffer) catch refusal {
-      if headers.is_empty() { fail refusal }
+      if pool.room_without(headers) is some(room) and room < refusal.need { fail refusal }
 
       // A refusal goes through the whole pool, so give up enough that the next is a long way off.
       ceiling = pool.ceiling() else panic("only a ceiling refuses a read")
@@ -249,8 +255,9 @@ run out of memory. The proofs also rely on the compiler to stop a handle from be
   (test/under_a_ceiling.stet).
 - That a pool with plenty of room seldom has to make it (tests/ceiling.tests), so that packets which
   are more than half full are quick too (bench/stalls.stet, which test/no_stalls.sh runs).
-- That the read loop above keeps the latest headers, and that no read costs it more than a few
-  passes through the pool (tests/read_loop.tests and bench/stalls.stet).
+- That the read loop above keeps the latest headers, loses none to a read that can never fit, and
+  makes only a few passes through the pool for any read (tests/read_loop.tests and
+  bench/stalls.stet). Those also test that `room_without` is the room after a real release.
 - That what a pool once held doesn't slow it now (tests/costs.tests and bench/stalls.stet).
 - That gathering copies a string just once (tests/gather.tests), and is quick for one of many pieces
   (test/gather_many_pieces.stet).

@@ -18,10 +18,14 @@ test "the read loop gives up its oldest headers, and copies no read" {
   expect allocated < 50 * (read_size + 1000) + read_size
 }
 
-test "the read loop fails if a read could never fit" {
-  var pool = Pool.new()
+test "a read that could never fit is refused" {
+  var pool = Pool.new(), headers = Deque<Handle>()
   pool.set_ceiling(read_size - 1)
-  expect keep_headers(edit pool, 1, receive) fails NoRoom { need: 65_536, room: 65_535, .. }
+  expect keep_header(edit pool, edit headers, receive(0)) fails NoRoom {
+    need: 65_536,
+    room: 65_535,
+    ..,
+  }
 }
 
 test "the read loop reports a read that can never fit, and goes on with all of its headers" {
@@ -33,7 +37,7 @@ test "the read loop reports a read that can never fit, and goes on with all of i
   }
 
   expect headers.map(header => pool.get(header, 0)) == [0, 1, 3]
-  expect log.lines == ["skipped read 2: the pool has no room for 5,001 bytes, only for 3,000"]
+  expect log.lines == [`skipped read 2: "the pool has no room for 5,001 bytes, only for 3,000"`]
 }
 
 const ceiling = 12_000
