@@ -1,11 +1,7 @@
 # Notes
 
 ## Open questions
-- Should the buffers that gathering is about to free count as room? Its ticket doesn't mention the
-  ceiling. For now they don't, just as for a write, and as when I gather by hand with `adopt`. So a
-  pool that holds only a string of two chunks and 15 bytes needs a ceiling of 30 to gather it,
-  though it holds 15 again afterward. If they did count, fewer calls would be refused, but the
-  process could take up to twice the ceiling while it copies.
+None.
 
 ## Rules that must always hold
 1. Compaction never changes the bytes that I see through any handle.

@@ -31,11 +31,13 @@ fails. Its *floor* is what it would hold if every buffer that isn't lent were co
 *room* is the ceiling less the floor.
 
 `adopt` and `copy_in` need their size, and `write` and `gather` need just what they copy. The
-buffers that `gather` is about to free don't count as room. If the need fits beside what's held,
-nothing is compacted. If not, but it's within the room, the pool makes room first. Otherwise the
-call fails with `NoRoom { need, room, buffer }`, and nothing changes. For `adopt`, `buffer` is your
-own list, so offer that one again. If you use the variable that you passed instead, Stet has to copy
-it for each call.
+buffers that `gather` is about to free don't count as room, so a record of over half the ceiling
+can't be gathered from several reads.
+
+If the need fits beside what's held, nothing is compacted. If not, but it's within the room, the
+pool makes room first. Otherwise the call fails with `NoRoom { need, room, buffer }`, and nothing
+changes. For `adopt`, `buffer` is your own list, so offer that one again. If you use the variable
+that you passed instead, Stet has to copy it for each call.
 
 ```stet
 // Keeps the first 1,000 bytes of each read, for as many of the latest as there's room for.
