@@ -92,10 +92,6 @@ proof fn next_turn(
   require are_filled_from(turn + 1, 0, sightings, bounds, ends, buffers, slots)
 
   claim are_filled_from(turn, end, sightings, bounds, ends, buffers, slots)
-
-  prove every id: BufferId {
-    pieces_before(turn, end, slots, id) == pieces_before(turn + 1, 0, slots, id)
-  }
 }
 
 proof fn piece_has_room(slots: Slots, turn: Int, index: Int) {
