@@ -1,7 +1,9 @@
 # Notes
 
 ## Open questions
-None.
+- May README.md's read loop give up headers before a read is refused? For now it doesn't, so as the
+  room runs out, nearly every read pays for a pass through the pool. That takes seconds in all when
+  there are hundreds of thousands of headers. Giving them up sooner would avoid it, but keep fewer.
 
 ## Rules that must always hold
 1. Compaction never changes the bytes that I see through any handle.

@@ -90,9 +90,11 @@ with `BelowFloor { floor }`.
   copy nearly as much as the ceiling.
 - **Being refused** copies no bytes, but goes through every piece in the pool, and so do `room` and
   `room_without`. So before you retry, free enough for many calls. The loop above gives up headers
-  until the room is the read's size plus a quarter of the ceiling.
+  until the room is the read's size plus a quarter of the ceiling, or less if you've shared some.
 - **Leave plenty of room above the floor.** With room for only one read, every read pays for a pass
-  through the pool, and for two if it's refused first.
+  through the pool, and for two if it's refused first. The loop above is at its slowest just before
+  each refusal, and more so the more headers it has. Under 16 MiB, it takes 3 s over 100,000 reads
+  of 64 KiB, or 17 s if they follow 400,000 reads of 40 bytes, though no one read takes 0.1 s.
 - **The ceiling is on `bytes_held`.** It covers neither the pool's tables, nor the moment when a
   buffer's old and new memory both exist. Nor does it cover the list of pieces that a pass makes, or
   a list that you haven't yet adopted.
@@ -259,7 +261,8 @@ run out of memory. The proofs also rely on the compiler to stop a handle from be
   are more than half full are quick too (bench/stalls.stet, which test/no_stalls.sh runs).
 - That the read loop above keeps the latest headers, loses none to a read that can never fit, and
   makes only a few passes through the pool for any read (tests/read_loop.tests and
-  bench/stalls.stet). Those also test that `room_without` is the room after a real release.
+  bench/stalls.stet).
+- That `room_without` is the room that's left after a real release (tests/read_loop.tests).
 - That what a pool once held doesn't slow it now (tests/costs.tests and bench/stalls.stet).
 - That gathering copies a string just once (tests/gather.tests), and is quick for one of many pieces
   (test/gather_many_pieces.stet).

@@ -48,6 +48,8 @@ internal fn Roster.add(edit self) -> Size {
   newest = @count
   index = @order[newest]
   @count += 1
+
+  // Only these two can have come to be below `count` and away from their own places.
   if index < newest { @move(index, index) }
   if index != newest and @places[newest] < @count { @move(newest, newest) }
   index
