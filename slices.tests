@@ -166,6 +166,18 @@ test "comparing goes by the bytes, wherever the seams are" {
   }
 }
 
+test "a string of two chunks is ordered as a plain one is" {
+  var pool = Pool.new()
+  heron = pool.pieced("her|on")
+  same = pool.copy_in("heron")
+  before = pool.copy_in(each("hero", "egret", ""))
+  after = pool.copy_in(each<List<u8>>(copy "herons".bytes, [255]))
+  expect pool.chunks(heron).count() == 2
+  expect pool.compare(heron, same) == :equal and pool.equals(heron, same)
+  expect pool.compare(heron, before) == :greater and pool.compare(before, heron) == :less
+  expect pool.compare(heron, after) == :less and pool.compare(after, heron) == :greater
+}
+
 test "a byte is found in any piece" {
   var pool = Pool.new()
   line = pool.pieced("ke|y=va|l=")
