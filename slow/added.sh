@@ -11,3 +11,4 @@ freed 65,516 bytes by copying 20 from 1 buffer
 xxxxxxxxxxxxxxxxxxxx'
 
 released_prints "$package/test/added/compacts.stet" 20
+released_prints "$package/test/added/every_call.stet" ''
