@@ -359,6 +359,7 @@ pub fn Pool.compare(self, a: Handle, b: Handle) -> Order {
     spec passed += size
   }
 
+  proof shorter_comes_first(@bytes_of(a), @bytes_of(b), passed)
   if a.size < b.size { :less } else if a.size > b.size { :greater } else { :equal }
 }
 

@@ -85,3 +85,12 @@ proof fn first_difference_decides(a: [u8], b: [u8], at: Int, size: Int) {
 
   claim a != b and a.less(b) == a[at..at + size].less(b[at..at + size])
 }
+
+// If one string ends before they differ, their sizes decide their order.
+proof fn shorter_comes_first(a: [u8], b: [u8], at: Int) {
+  require at == min(a.size, b.size), a[..at] == b[..at]
+
+  claim a.less(b) == (a.size < b.size) and (a == b) == (a.size == b.size)
+
+  less_past(a, b, at)
+}
