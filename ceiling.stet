@@ -89,6 +89,7 @@ pub fn Pool.room_without(self, handles: Deque<Handle>) -> Size? {
     id = @buffers.id_at(place)
     size = @buffers.bytes(id).size
     others = survey.at(place).filter(sighting => not released.has(sighting.slot))
+    proof filter_keeps_the_order(survey.group(place), sighting => not released.has(sighting.slot))
     proof others_measure(self, survey.group(place), others, id, handles.items())
     proof no_more_than_is_held(self, place + 1, other => @floor_in_without(other, handles.items()))
     room -= if @buffers.is_lent(id) { size } else { visible_size(size, others) }

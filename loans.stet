@@ -55,7 +55,9 @@ pub fn Loan.chunks(self) -> List<[u8]> {
   claim result.flat_map(chunk => chunk) == @bytes()
   claim every chunk in result { not chunk.is_empty() }
 
-  @parts.map(lent => lent.memory.value[lent.piece.start..lent.piece.end()])
+  chunks = @parts.map(lent => lent.memory.value[lent.piece.start..lent.piece.end()])
+  proof flat_map_same(chunks, chunk => chunk, @parts, lent => lent.bytes())
+  chunks
 }
 
 fn start_loans(edit buffers: Buffers, rope: Rope) -> List<LentPart> {

@@ -36,6 +36,11 @@ internal fn choose(candidates: [Candidate], allowance: Size) -> List<Candidate> 
     }
 
     invariant if are_distinct(affordable) { are_distinct(plan) }
+    invariant every seen in affordable[..done] {
+      plan.has(seen) or spent_ahead_of(seen, plan) + seen.cost > allowance
+    }
+
+    invariant every seen in affordable[..done] { plan.has(seen) or seen.cost > left }
 
     // This is why a candidate that doesn't fit can only have lost to ones that are as good.
     prove every chosen in plan { not outranks(candidate, chosen) }

@@ -142,6 +142,7 @@ internal fn Rope.drop_front(edit self, edit buffers: Buffers, size: Size) {
     proof piece_in_string(buffers, pieces, 0)
     if left < first.size {
       @resize_first(first.part(left, first.size - left))
+      proof front_is_cut(buffers, pieces, @pieces(), left)
       return
     }
 
@@ -180,6 +181,7 @@ internal fn Rope.drop_back(edit self, edit buffers: Buffers, size: Size) {
     proof piece_in_string(buffers, pieces, pieces.size - 1)
     if left < last.size {
       @resize_last(last.part(0, last.size - left))
+      proof back_is_cut(buffers, pieces, @pieces(), left)
       return
     }
 

@@ -242,6 +242,11 @@ pub fn Pool.append(edit self, edit handle: Handle, take back: Handle) {
   @slots.entries[slot].rope.append(edit @buffers, take rope)
   handle.size = size
   proof others_are_unchanged(old self, @buffers, slot, back_slot, @slots.pieces(slot))
+  prove every other in 0..@slots.entries.size {
+    other == slot or other == back_slot or @slots.pieces(other) == (old self).slots.pieces(other)
+  }
+
+  prove @slots.pieces(back_slot).is_empty()
 }
 
 // Returns a new handle to one string followed by another. To build a long string, use `append`,

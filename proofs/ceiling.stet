@@ -137,3 +137,9 @@ proof fn others_measure(
 
   prove every at in 0..size { is_seen(others, at) == pool.sees_without(id, at, handles) }
 }
+
+proof fn filter_keeps_the_order(sightings: [Sighting], is_kept: fn(Sighting) -> Bool) {
+  require sightings.is_sorted_by(sighting => sighting.start)
+
+  claim sightings.filter(is_kept).is_sorted_by(sighting => sighting.start)
+}

@@ -51,6 +51,39 @@ proof fn survivors_are_unchanged(before: Buffers, after: Buffers, pieces: [Piece
   each_piece_counts(pieces)
 }
 
+proof fn front_is_cut(buffers: Buffers, had: [Piece], has: [Piece], size: Int) {
+  require buffers.backs(had), had.size > 0, has.size > 0, has == [has[0]] + had[1..], size >= 0
+  require has[0].buffer == had[0].buffer, has[0].start == had[0].start + size
+  require has[0].size == had[0].size - size
+
+  claim every id: BufferId { pieces_in(has, id) == pieces_in(had, id) }
+  claim buffers.backs(has) and size_of(has) == size_of(had) - size
+  claim buffers.string(had).size == size_of(had)
+  claim buffers.string(has) == buffers.string(had)[size..]
+
+  string_size(buffers, had)
+  piece_in_string(buffers, had, 0)
+  piece_in_string(buffers, has, 0)
+}
+
+proof fn back_is_cut(buffers: Buffers, had: [Piece], has: [Piece], size: Int) {
+  spec last = had.size - 1
+
+  require buffers.backs(had), had.size > 0, has.size == had.size, size >= 0
+  require has == all_but_last(had) + [has[last]]
+  require has[last].buffer == had[last].buffer, has[last].start == had[last].start
+  require has[last].size == had[last].size - size
+
+  claim every id: BufferId { pieces_in(has, id) == pieces_in(had, id) }
+  claim buffers.backs(has) and size_of(has) == size_of(had) - size
+  claim buffers.string(had).size == size_of(had)
+  claim buffers.string(has) == buffers.string(had)[..size_of(has)]
+
+  string_size(buffers, had)
+  piece_in_string(buffers, had, last)
+  piece_in_string(buffers, has, last)
+}
+
 // When some pieces are exchanged, any others keep their bytes.
 internal proof fn bystanders_are_unchanged(
   before: Buffers,
