@@ -36,6 +36,8 @@ internal fn choose(candidates: [Candidate], allowance: Size) -> List<Candidate> 
     }
 
     invariant if are_distinct(affordable) { are_distinct(plan) }
+
+    // Each candidate so far was either taken, or crowded out by ones that are as good.
     invariant every seen in affordable[..done] {
       plan.has(seen) or spent_ahead_of(seen, plan) + seen.cost > allowance
     }

@@ -130,11 +130,9 @@ internal fn Rope.drop_front(edit self, edit buffers: Buffers, size: Size) {
   claim size_of(@pieces()) == size_of(had) - size and buffers.string(@pieces()) == whole[size..]
 
   var left = size
-  proof string_size(buffers, had)
   while left > 0 {
     invariant 0 <= left <= size and size_of(@pieces()) == size_of(had) - (size - left)
     invariant @is_valid(buffers) and buffers.exchanged(old buffers, had, @pieces())
-    invariant buffers.only_freed_since(old buffers)
     invariant buffers.string(@pieces()) == whole[size - left..]
 
     spec (pieces, before) = (@pieces(), buffers)
@@ -173,7 +171,6 @@ internal fn Rope.drop_back(edit self, edit buffers: Buffers, size: Size) {
   while left > 0 {
     invariant 0 <= left <= size and size_of(@pieces()) == size_of(had) - (size - left)
     invariant @is_valid(buffers) and buffers.exchanged(old buffers, had, @pieces())
-    invariant buffers.only_freed_since(old buffers)
     invariant buffers.string(@pieces()) == whole[..size_of(@pieces())]
 
     spec (pieces, before) = (@pieces(), buffers)

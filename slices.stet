@@ -350,7 +350,7 @@ pub fn Pool.compare(self, a: Handle, b: Handle) -> Order {
   spec var passed = 0
   while xs is some(x) and ys is some(y) {
     invariant is_at(@bytes_of(a), passed, xs, left) and is_at(@bytes_of(b), passed, ys, right)
-    invariant @bytes_of(a)[..passed] == @bytes_of(b)[..passed]
+    invariant @bytes_of(a)[..passed] == @bytes_of(b)[..passed]  // They agree so far.
     decreases a.size - passed
 
     size = min(x.size, y.size)

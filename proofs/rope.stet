@@ -63,7 +63,6 @@ proof fn front_is_cut(buffers: Buffers, had: [Piece], has: [Piece], size: Int) {
 
   string_size(buffers, had)
   piece_in_string(buffers, had, 0)
-  piece_in_string(buffers, has, 0)
 }
 
 proof fn back_is_cut(buffers: Buffers, had: [Piece], has: [Piece], size: Int) {
@@ -79,7 +78,6 @@ proof fn back_is_cut(buffers: Buffers, had: [Piece], has: [Piece], size: Int) {
   claim buffers.string(had).size == size_of(had)
   claim buffers.string(has) == buffers.string(had)[..size_of(has)]
 
-  string_size(buffers, had)
   piece_in_string(buffers, had, last)
   piece_in_string(buffers, has, last)
 }

@@ -92,5 +92,5 @@ proof fn shorter_comes_first(a: [u8], b: [u8], at: Int) {
 
   claim a.less(b) == (a.size < b.size) and (a == b) == (a.size == b.size)
 
-  less_past(a, b, at)
+  less_past(a, b, at)  // What follows the bytes that they share decides their order.
 }
