@@ -1,9 +1,7 @@
 # Notes
 
 ## Open questions
-- May README.md's read loop give up headers before a read is refused? For now it doesn't, so as the
-  room runs out, nearly every read pays for a pass through the pool. That takes seconds in all when
-  there are hundreds of thousands of headers. Giving them up sooner would avoid it, but keep fewer.
+None.
 
 ## Rules that must always hold
 1. Compaction never changes the bytes that I see through any handle.
@@ -31,6 +29,7 @@
     measuring and compacting take time only for what's in it.
 
 ## Other rules
+- README.md's read loop gives up headers only once a read is refused, however slow it gets before.
 - A call that fails with `OutOfRange` changes nothing. If a write's end is beyond the largest Int,
   it's reported as that Int.
 - A handle or a loan of another pool panics before anything changes, unless its range is refused
