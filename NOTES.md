@@ -27,6 +27,8 @@ None.
     enough for that.
 16. What a pool once held doesn't slow it now. Making room, being refused, asking for the room,
     measuring and compacting take time only for what's in it.
+17. I can add the package to a new project with no claim left unproved. Whatever README.md calls
+    proved is proved there, from just what adding the package gives me.
 
 ## Other rules
 - README.md's read loop gives up headers only once a read is refused, however slow it gets before.

@@ -241,6 +241,10 @@ claims are at the top of each call, and terms.stet defines their words.
 - **No index, range or sum can panic,** whatever position you pass, apart from the run-time checks
   below.
 
+These are proved again in your own project when you add the package, which takes about a minute the
+first time. To rely on one, put a claim on your own function that makes the call, as
+test/added/every_call.stet does for each.
+
 The proofs are about values, so they don't see addresses, allocations or time. What they say of
 memory is about `bytes_held`, which leaves out the pool's tables, each string's list of pieces and
 an adopted list's spare capacity. So the process can take far more than the ceiling, and can still
@@ -272,6 +276,9 @@ run out of memory. The proofs also rely on the compiler to stop a handle from be
   within four times the pieces.
 - That a pool never refuses a handle of its own, and the wording of messages.
 - That freed memory is really reused, over 2 GiB of reads (test/hoard.stet).
+- That a new project with an empty cache can add the package with every claim proved, and release a
+  program that relies on it (test/added.sh, and more in slow/added.sh). `stet add` leaves out saved
+  proofs, so none may take a long search (slow/short_proofs.sh). Run the two in slow/ by hand.
 
 **Checked at run time,** with a panic:
 - A handle or a loan is used only with its own pool (tests/other_pool.tests tries every call).
