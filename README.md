@@ -243,7 +243,7 @@ claims are at the top of each call, and terms.stet defines their words.
 
 These are proved again in your own project when you add the package, which takes about a minute the
 first time. To rely on one, put a claim on your own function that makes the call, as
-test/added/every_call.stet does for each.
+demo/claims/every_call.stet does for each.
 
 The proofs are about values, so they don't see addresses, allocations or time. What they say of
 memory is about `bytes_held`, which leaves out the pool's tables, each string's list of pieces and

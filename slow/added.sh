@@ -10,5 +10,5 @@ released_prints "$work/first.stet" '20 of 65536
 freed 65,516 bytes by copying 20 from 1 buffer
 xxxxxxxxxxxxxxxxxxxx'
 
-released_prints "$package/test/added/compacts.stet" 20
-released_prints "$package/test/added/every_call.stet" ''
+released_prints "$package/demo/claims/compacts.stet" 20
+released_prints "$package/demo/claims/every_call.stet" ''

@@ -3,4 +3,4 @@
 # the package to a new project, and releases a program that relies on it. slow/added.sh has more.
 . test/added/project.sh
 
-released_prints "$package/test/added/equals_itself.stet" true
+released_prints "$package/demo/claims/equals_itself.stet" true
