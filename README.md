@@ -277,8 +277,9 @@ run out of memory. The proofs also rely on the compiler to stop a handle from be
 - That a pool never refuses a handle of its own, and the wording of messages.
 - That freed memory is really reused, over 2 GiB of reads (test/hoard.stet).
 - That a new project with an empty cache can add the package with every claim proved, and release a
-  program that relies on it (test/added.sh, and more in slow/added.sh). `stet add` leaves out saved
-  proofs, so none may take a long search (slow/short_proofs.sh). Run the two in slow/ by hand.
+  program that relies on it (test/added.sh, test/released.sh and slow/added.sh). `stet add` leaves
+  out saved proofs, so none may take a long search (slow/short_proofs.sh). Run those in slow/ by
+  hand.
 
 **Checked at run time,** with a panic:
 - A handle or a loan is used only with its own pool (tests/other_pool.tests tries every call).

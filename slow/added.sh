@@ -1,9 +1,9 @@
 #!/bin/sh
-# What test/added.sh hasn't time for. Run it from the package's folder.
+# What test/added.sh and test/released.sh haven't time for. Run it from the package's folder.
 . test/added/project.sh
 
 new_project
-passes stet prove deps
+with_empty_cache passes stet prove deps
 
 awk '/^```$/ { exit } is_code; /^```stet$/ { is_code = 1 }' "$package/README.md" > "$work/first.stet"
 released_prints "$work/first.stet" '20 of 65536

@@ -8,7 +8,7 @@ mkdir -p "$work/copy/proofs"
 cp ./*.stet "$work/copy"
 cp proofs/*.stet "$work/copy/proofs"
 cd "$work/copy"
-passes stet prove slices.stet
+with_empty_cache passes stet prove slices.stet
 
 if [ -e proofs/found ]; then
   echo 'These proofs took a long search. Give them steps or lemmas:'

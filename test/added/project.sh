@@ -5,7 +5,9 @@ work=$(mktemp -d)
 trap 'rm -rf "$work"' EXIT
 
 # A cache keeps a proof through edits, even one that a user's machine could no longer find.
-export STET_CACHE="$work/cache"
+with_empty_cache() {
+  (export STET_CACHE="$(mktemp -d "$work/cache.XXXXXX")"; "$@")
+}
 
 # Fails, and shows why, unless a command passes with no claim left unproved. It runs at a low
 # priority, since the scripts beside it are timed.
@@ -29,7 +31,7 @@ new_project() {
 released_prints() {
   new_project
   sed 's,^import slices ,import local/slices ,' "$1" > src/main.stet
-  passes stet release
+  with_empty_cache passes stet release
   printed=$(out/main)
   if [ "$printed" != "$2" ]; then
     printf '%s should have printed:\n%s\nbut it printed:\n%s\n' "$1" "$2" "$printed"
