@@ -4,6 +4,10 @@ import tasks
 
 fn Pool.text(self, handle: Handle) -> Text { @to_list(handle).utf8_lossy() }
 
+fn Pool.chunk_texts(self, handle: Handle) -> List<Text> {
+  @chunks(handle).map(chunk => chunk.utf8_lossy())
+}
+
 test "a handle reads back its bytes, and releasing it frees them" {
   var pool = Pool.new()
   word = pool.copy_in("heron")
@@ -148,6 +152,21 @@ fn Pool.pieced(edit self, parts: Str) -> Handle {
   }
 
   handle
+}
+
+test "both splits cut at the same seam, and differ only in the side that they return" {
+  var pool = Pool.new()
+  var word = pool.pieced("her|on|s")
+  var share = pool.share(word)
+  expect pool.bytes_held() == 6
+
+  front = pool.split_to(edit word, 3)
+  expect pool.chunk_texts(front) == ["her"] and pool.chunk_texts(word) == ["on", "s"]
+  expect pool.bytes_held() == 6
+
+  back = pool.split_off(edit share, 3)
+  expect pool.chunk_texts(back) == ["on", "s"] and pool.chunk_texts(share) == ["her"]
+  expect pool.bytes_held() == 6
 }
 
 test "comparing goes by the bytes, wherever the seams are" {
@@ -333,6 +352,17 @@ test "the allowance goes to the buffers that free the most for each byte" {
   expect pool.usage().map(buffer => buffer.size) == [1000, 5, 10]
 }
 
+test "an allowance below every buffer's visible size frees nothing" {
+  var pool = Pool.new()
+  for visible in [5000, 6000, 7000] { _ = pool.keep(65_536, [(0, visible)]) }
+  expect pool.compact(4999) == Savings {}
+  expect pool.bytes_held() == 196_608 and pool.bytes_visible() == 18_000
+
+  savings = pool.compact(10_999)
+  expect savings == Savings { buffers_compacted: 1, bytes_copied: 5000, bytes_freed: 60_536 }
+  expect pool.bytes_held() == 136_072
+}
+
 test "handles that overlap after compaction still don't see each other's writes" {
   var pool = Pool.new()
   var kept = pool.keep(100, [(10, 13), (11, 14)])
@@ -354,6 +384,18 @@ test "a lent buffer stays put until its last loan is back" {
 
   pool.give_back(first)
   expect pool.compact(1000).bytes_freed == 97 and pool.text(kept[0]) == "AB"
+}
+
+test "the bytes that nothing sees in a lent buffer can't be freed until it's back" {
+  var pool = Pool.new()
+  kept = pool.keep(1000, [(0, 10)])
+  _ = pool.keep(100, [(0, 40)])
+  loan = pool.lend(kept[0])
+  expect pool.bytes_held() == 1100 and pool.bytes_visible() == 50
+  expect pool.compact(1000).bytes_freed == 60
+
+  pool.give_back(loan)
+  expect pool.compact(1000).bytes_freed == 990 and pool.bytes_held() == 50
 }
 
 test "a string that's joined to itself again and again still sees only its first bytes" {

@@ -58,6 +58,20 @@ test "the room without some handles counts only the bytes that nothing else keep
   pool.give_back(loan)
 }
 
+test "the room without handles that overlap counts their common bytes only if both go" {
+  var pool = Pool.new(), a = Deque<Handle>(), b = Deque<Handle>()
+  pool.set_ceiling(1000)
+  whole = pool.adopt(pattern(300))
+  a.push_back(pool.slice(whole, 0, 100))
+  b.push_back(pool.slice(whole, 50, 200))
+  pool.release(whole)
+  expect pool.room() == 800 and pool.room_without(a) == 850 and pool.room_without(b) == 900
+
+  var both = take a
+  for handle in take b.into_list() { both.push_back(handle) }
+  expect pool.room_without(both) == 1000 and pool.bytes_held() == 300
+}
+
 test "lowering the ceiling compacts what's at most half visible, and then only what it must" {
   var pool = Pool.new(), kept = List<Handle>()
   for size in [900, 600, 500, 100] { kept.push(adopt_and_trim(edit pool, 1000, size)) }
@@ -163,6 +177,28 @@ test "lowering the ceiling leaves half of the room spare" {
 
   pool.set_ceiling(9999)
   expect pool.bytes_held() == 8640 and pool.room_made() == totals(4, 2640, 1360)
+}
+
+// The pool holds 300 bytes, and its floor is 240.
+fn pool_of_three_lists() -> Pool {
+  var pool = Pool.new()
+  for kept in [55, 90, 95] { _ = adopt_and_trim(edit pool, 100, kept) }
+  pool
+}
+
+test "a ceiling that's a byte lower can take another buffer to leave enough spare" {
+  (ceiling, held, made) = each((269, 255, totals(1, 55, 45)), (268, 245, totals(2, 145, 55)))
+  var pool = pool_of_three_lists()
+  pool.set_ceiling(ceiling)
+  expect pool.bytes_held() == held and pool.room_made() == made
+}
+
+test "a call's need makes the same room as lowering the ceiling by that much" {
+  (need, held, made) = each((31, 286, totals(1, 55, 45)), (32, 277, totals(2, 145, 55)))
+  var pool = pool_of_three_lists()
+  pool.set_ceiling(300)
+  _ = pool.copy_in(pattern(need))
+  expect pool.bytes_held() == held and pool.room_made() == made
 }
 
 test "a lent buffer gives no bytes to spare" {

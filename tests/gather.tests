@@ -59,6 +59,23 @@ test "chunks of one buffer are gathered too, and a write is then in place" {
   expect pool.bytes_held() == 9
 }
 
+test "chunks that compaction has made adjacent merge in a later join, but not in an earlier one" {
+  var pool = Pool.new()
+  whole = pool.adopt(pattern(100))
+  first = pool.slice(whole, 0, 10)
+  last = pool.slice(whole, 90, 100)
+  pool.release(whole)
+  var earlier = pool.join(first, last)
+  savings = pool.compact(20)
+  expect savings.bytes_copied == 20 and savings.bytes_freed == 80
+
+  var later = pool.join(first, last)
+  expect pool.equals(earlier, later)
+  expect chunk_sizes(pool, earlier) == [10, 10] and chunk_sizes(pool, later) == [20]
+  expect pool.gather(edit later) == 0
+  expect pool.gather(edit earlier) == 20 and pool.bytes_held() == 40
+}
+
 test "gathering keeps what was written to a share" {
   var pool = Pool.new(), written = pattern(20_000)
   body = pool.adopt(pattern(20_000))
