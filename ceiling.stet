@@ -41,14 +41,14 @@ pub fn Pool.set_ceiling(edit self, ceiling: Size) fails BelowFloor {
   claim if succeeds { @ceiling == ceiling }
   claim if ceiling >= (old self).bytes_held() { @room_made == old @room_made }
   claim if succeeds and ceiling < (old self).bytes_held() {
-    @made_room_in_order(old self, (old self).target_for(ceiling))
+    @made_room_in_order(old self, ceiling, 0)
   }
 
   claim @totals_count_the_moves(old self)
   claim @keeps_all(old self)
   claim @handles_gained(old self) == 0 and @bytes_gained(old self) == -@freed_for_room(old self)
 
-  @shrink_to(ceiling)
+  @make_room_under(ceiling, 0)
   @ceiling = ceiling
 }
 
@@ -106,47 +106,35 @@ pub fn Pool.room_made(self) -> RoomMade {
   @room_made
 }
 
-// Sees to it that `need` more bytes fit under the ceiling. If they can't, it changes nothing.
+// Sees to it that `need` more bytes fit under the pool's own ceiling, if it has one.
 inline fn Pool.make_room(edit self, need: Size) fails NoRoom {
   claim fails == not (old self).has_room_for(need)
   claim if fails NoRoom(refusal) { refusal.reports(old self, need, []) }
-  claim if fails or (old self).fits(need) { identical(self, old self) }
-  claim if succeeds { @fits(need) }
-  claim @keeps_all(old self) and every loan: Loan { @keeps_loan(old self, loan) }
-  claim @handles_gained(old self) == 0 and @ceiling == old @ceiling and @keeps_its_shape(old self)
-  claim @bytes_gained(old self) == -@freed_for_room(old self) and @freed_for_room(old self) >= 0
-  claim @totals_count_the_moves(old self)
-  claim if succeeds and not (old self).fits(need) {
-    @ceiling is some(limit) and @made_room_in_order(old self, limit - need - (old self).spare(need))
+  claim if succeeds and old @ceiling is some(limit) {
+    @made_room(old self, limit, need)
+  } else {
+    identical(self, old self)
   }
 
   ceiling = @ceiling else return
-  @shrink_to(ceiling - need) catch e { fail NoRoom { need, room: ceiling - e.floor } }
+  @make_room_under(ceiling, need) catch e { fail NoRoom { need, room: ceiling - e.floor } }
 }
 
-// If the pool holds more than `limit` bytes, brings it down to halfway from there to the floor, or
-// lower. If `limit` is below the floor, it changes nothing.
-fn Pool.shrink_to(edit self, limit: Int) fails BelowFloor {
-  claim fails == (limit < (old self).floor())
+// If `need` more bytes wouldn't fit under a ceiling, compacts until they do with bytes to spare.
+fn Pool.make_room_under(edit self, ceiling: Size, need: Size) fails BelowFloor {
+  claim fails == (ceiling - need < (old self).floor())
   claim if fails BelowFloor(refusal) { refusal.floor == (old self).floor() }
-  claim if fails or (old self).bytes_held() <= limit { identical(self, old self) }
-  claim if succeeds { @bytes_held() <= limit }
-  claim @keeps_all(old self) and every loan: Loan { @keeps_loan(old self, loan) }
-  claim @handles_gained(old self) == 0 and @ceiling == old @ceiling and @keeps_its_shape(old self)
-  claim @bytes_gained(old self) == -@freed_for_room(old self) and @freed_for_room(old self) >= 0
-  claim @totals_count_the_moves(old self)
-  claim if succeeds and (old self).bytes_held() > limit {
-    @made_room_in_order(old self, (old self).target_for(limit))
-  }
+  claim if succeeds { @made_room(old self, ceiling, need) } else { identical(self, old self) }
 
-  if @bytes_held() <= limit { return }
+  if @bytes_held() + need <= ceiling { return }
   survey = Survey.new(@buffers, @slots)
   candidates = @candidates(survey)
   floor = @floor_from(candidates)
-  if limit < floor { fail BelowFloor { floor } }
+  if floor + need > ceiling { fail BelowFloor { floor } }
 
   // Freeing only what's needed would leave the next call to pay for another pass through the pool.
-  excess = @bytes_held() - limit + (limit - floor) / 2
+  spare = (ceiling - floor - need) / 2
+  excess = @bytes_held() + need + spare - ceiling
   plan = choose_to_free(candidates, excess)
   savings = @carry_out(plan, survey)
   @room_made.add(savings)

@@ -326,7 +326,7 @@ pub fn Pool.gather(edit self, edit handle: Handle) -> Size fails NoRoom {
   claim @freed_for_room(old self) >= 0
   claim @bytes_gained(old self) <= need - @freed_for_room(old self)
   claim if (old self).fits(need) { @room_made == old @room_made }
-  claim if succeeds and not (old self).fits(need) { @fits((old self).spare(need)) }
+  claim if succeeds and not (old self).fits(need) { @left_spare(old self, need) }
 
   slot = @slot_of(handle)
   proof slots_are_backed(self, slot, no_slot)

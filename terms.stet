@@ -227,16 +227,35 @@ spec fn Pool.keeps_its_shape(self, before: Pool) -> Bool {
 spec fn Pool.added(self, before: Pool, need: Int) -> Bool {
   @bytes_gained(before) == need - @freed_for_room(before)
     and @freed_for_room(before) >= 0
-    and if before.fits(need) { @room_made == before.room_made } else { @fits(before.spare(need)) }
+    and if before.fits(need) { @room_made == before.room_made } else { @left_spare(before, need) }
 }
 
-// The bytes that making room has to leave spare under the ceiling: half of the room less the need.
-spec fn Pool.spare(self, need: Int) -> Int {
-  if @ceiling is some(limit) { (limit - @floor() - need) / 2 } else { 0 }
+// The bytes that making room has to leave spare under a ceiling: half of the room less the need.
+spec fn Pool.spare(self, ceiling: Int, need: Int) -> Int { (ceiling - @floor() - need) / 2 }
+
+// Whether that many are still spare, now that the call has added what it needed.
+spec fn Pool.left_spare(self, before: Pool, need: Int) -> Bool {
+  before.ceiling is some(limit) and @fits(before.spare(limit, need))
 }
 
-// The most that the pool may hold once it has made room, if no more than `limit` would fit.
-spec fn Pool.target_for(self, limit: Int) -> Int { limit - (limit - @floor()) / 2 }
+// Whether `need` more bytes now fit under a ceiling. If they already did, nothing has changed.
+// Otherwise buffers were compacted and counted, and every handle and loan is as it was.
+spec fn Pool.made_room(self, before: Pool, ceiling: Int, need: Int) -> Bool {
+  @buffers.bytes_held + need <= ceiling
+    and (if before.buffers.bytes_held + need <= ceiling {
+      identical(self, before)
+    } else {
+      @made_room_in_order(before, ceiling, need)
+    })
+    and @totals_count_the_moves(before)
+    and @bytes_gained(before) == -@freed_for_room(before)
+    and @freed_for_room(before) >= 0
+    and @ceiling == before.ceiling
+    and @handles_gained(before) == 0
+    and @keeps_its_shape(before)
+    and @keeps_all(before)
+    and every loan: Loan { @keeps_loan(before, loan) }
+}
 
 // How many bytes making room has freed.
 spec fn Pool.freed_for_room(self, before: Pool) -> Int {
@@ -251,10 +270,11 @@ spec fn Pool.totals_count_the_moves(self, before: Pool) -> Bool {
       == @total_for_moved(before, id => before.visible_in(id))
 }
 
-// Whether the memory held is down to `target`, and the right buffers were compacted for that. One
-// that's at most half visible always is. Another is only if the better ones didn't free enough, and
-// is never passed over for a worse one.
-spec fn Pool.made_room_in_order(self, before: Pool, target: Int) -> Bool {
+// Whether `need` more bytes fit with bytes to spare, and the right buffers were compacted for that.
+// One that's at most half visible always is. Another is only if the better ones didn't free enough,
+// and is never passed over for a worse one.
+spec fn Pool.made_room_in_order(self, before: Pool, ceiling: Int, need: Int) -> Bool {
+  target = ceiling - need - before.spare(ceiling, need)
   @buffers.bytes_held <= target and every id: BufferId {
     if @moved(before, id) {
       before.is_worth_moving(id)
