@@ -71,31 +71,33 @@ pub fn Pool.room(self) -> Size? {
 // What `room` would return once these handles were released. That can be less than the room plus
 // their sizes, since another handle or a loan may keep their bytes.
 pub fn Pool.room_without(self, handles: Deque<Handle>) -> Size? {
+  spec released = handles.items()
   claim if @ceiling is some(limit) {
-    result == limit - @total(id => @floor_in_without(id, handles.items()))
+    result == limit - @floor_without(released)
   } else {
     result is none
   }
 
-  released = @slots_of(handles)
+  released_slots = @slots_of(handles)
   var room = try @ceiling
   survey = Survey.new(@buffers, @slots)
   for place in 0..@buffers.count() {
     invariant @ceiling is some(limit)
-      and room
-        == limit
-          - range_list(0, place).sum(n => @floor_in_without(@buffers.occupant(n), handles.items()))
+      and room == limit - range_list(0, place).sum(n => @floor_in(@buffers.occupant(n), released))
 
     id = @buffers.id_at(place)
     size = @buffers.bytes(id).size
-    others = survey.at(place).filter(sighting => not released.has(sighting.slot))
-    proof filter_keeps_the_order(survey.group(place), sighting => not released.has(sighting.slot))
-    proof others_measure(self, survey.group(place), others, id, handles.items())
-    proof no_more_than_is_held(self, place + 1, other => @floor_in_without(other, handles.items()))
-    room -= if @buffers.is_lent(id) { size } else { visible_size(size, others) }
+    kept = survey.at(place).filter(sighting => not released_slots.has(sighting.slot))
+    proof filter_keeps_the_order(
+      survey.group(place),
+      sighting => not released_slots.has(sighting.slot),
+    )
+    proof survey_measures(self, id, survey.group(place), kept, released)
+    proof no_more_than_is_held(self, place + 1, other => @floor_in(other, released))
+    room -= if @buffers.is_lent(id) { size } else { visible_size(size, kept) }
   }
 
-  proof sum_over_places(@buffers, id => @floor_in_without(id, handles.items()))
+  proof sum_over_places(@buffers, id => @floor_in(id, released))
   room
 }
 
@@ -154,9 +156,7 @@ fn Pool.floor_from(self, candidates: [Candidate]) -> Size {
 }
 
 fn Pool.slots_of(self, handles: Deque<Handle>) -> Set<Size> {
-  claim every slot: Size {
-    result.has(slot) == any handle in handles.items() { handle.slot == slot }
-  }
+  claim every slot: Size { result.has(slot) == has_slot(handles.items(), slot) }
 
   var slots = Set<Size>()
   for done, handle in handles {

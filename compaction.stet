@@ -145,7 +145,7 @@ fn Pool.candidates(self, survey: Survey) -> List<Candidate> {
     usage = @measure(survey, place)
     if usage.is_lent or usage.visible == usage.size { continue }
     id = @buffers.id_at(place)
-    proof survey_measures(self, survey.group(place), id)
+    proof survey_measures(self, id, survey.group(place), survey.group(place), [])
     proof live_buffers_are_seen(self, id)
     candidates.push(Candidate { id, cost: usage.visible, gain: usage.size - usage.visible })
   }
@@ -213,7 +213,7 @@ fn Pool.measure(self, survey: Survey, place: Size) -> BufferUsage {
   claim @has_usage(@buffers.occupant(place), result)
 
   id = @buffers.id_at(place)
-  proof survey_measures(self, survey.group(place), id)
+  proof survey_measures(self, id, survey.group(place), survey.group(place), [])
   size = @buffers.bytes(id).size
   BufferUsage { size, visible: visible_size(size, survey.at(place)), is_lent: @buffers.is_lent(id) }
 }

@@ -112,17 +112,24 @@ spec fn Pool.copied_nothing(self, before: Pool) -> Bool {
   @buffers.only_freed_since(before.buffers)
 }
 
-// How many of a buffer's bytes some handle or loan sees, counted one at a time.
-spec fn Pool.visible_in(self, id: BufferId) -> Int {
-  range_list(0, @buffers.content(id).size).count(at => @sees(id, at))
+// How many of a buffer's bytes some handle or loan sees.
+spec fn Pool.visible_in(self, id: BufferId) -> Int { @visible_without(id, []) }
+
+// How many would be seen if these handles were released, counted one at a time.
+spec fn Pool.visible_without(self, id: BufferId, released: [Handle]) -> Int {
+  range_list(0, @buffers.content(id).size).count(at => @sees(id, at, released))
 }
 
-spec fn Pool.sees(self, id: BufferId, at: Int) -> Bool {
+spec fn Pool.sees(self, id: BufferId, at: Int, released: [Handle]) -> Bool {
   any slot in 0..@slots.entries.size {
-    any piece in @slots.pieces(slot) {
+    not has_slot(released, slot) and any piece in @slots.pieces(slot) {
       piece.buffer == id and piece.start <= at < piece.start + piece.size
     }
   }
+}
+
+spec fn has_slot(handles: [Handle], slot: Int) -> Bool {
+  any handle in handles { handle.slot == slot }
 }
 
 spec fn Pool.has_usage(self, id: BufferId, usage: BufferUsage) -> Bool {
@@ -166,26 +173,16 @@ spec fn Pool.copied_ahead_of(self, before: Pool, id: BufferId) -> Int {
 }
 
 // What the pool would hold if every buffer that isn't lent were compacted.
-pub spec fn Pool.floor(self) -> Int {
-  @total(id => if @slots.loans_of(id) > 0 { @buffers.content(id).size } else { @visible_in(id) })
+pub spec fn Pool.floor(self) -> Int { @floor_without([]) }
+
+// The same, if these handles were released first.
+spec fn Pool.floor_without(self, released: [Handle]) -> Int {
+  @total(id => @floor_in(id, released))
 }
 
-// What a buffer would add to the floor if these handles were released.
-spec fn Pool.floor_in_without(self, id: BufferId, handles: [Handle]) -> Int {
-  size = @buffers.content(id).size
-  if @slots.loans_of(id) > 0 {
-    size
-  } else {
-    range_list(0, size).count(at => @sees_without(id, at, handles))
-  }
-}
-
-spec fn Pool.sees_without(self, id: BufferId, at: Int, handles: [Handle]) -> Bool {
-  any slot in 0..@slots.entries.size {
-    (every handle in handles { handle.slot != slot }) and any piece in @slots.pieces(slot) {
-      piece.buffer == id and piece.start <= at < piece.start + piece.size
-    }
-  }
+// What one buffer adds to the floor.
+spec fn Pool.floor_in(self, id: BufferId, released: [Handle]) -> Int {
+  if @slots.loans_of(id) > 0 { @buffers.content(id).size } else { @visible_without(id, released) }
 }
 
 // Whether this many more bytes would be within the ceiling as things stand.

@@ -9,11 +9,7 @@ proof fn floor_leaves_out_the_waste(pool: Pool, candidates: [Candidate]) {
   bytes_held_adds_up(pool.buffers)
   sum_by_ids(candidates, pool.buffers.id_limit(), id => pool.waste_in(id))
   prove every n in 0..=pool.buffers.id_limit() {
-    range_list(0, n).sum(i => if pool.slots.loans_of(BufferId(i)) > 0 {
-      pool.buffers.content(BufferId(i)).size
-    } else {
-      pool.visible_in(BufferId(i))
-    })
+    range_list(0, n).sum(i => pool.floor_in(BufferId(i), []))
         + range_list(0, n)
           .sum(i => if names(candidates, BufferId(i)) { pool.waste_in(BufferId(i)) } else { 0 })
       == range_list(0, n).sum(i => pool.buffers.content(BufferId(i)).size)
@@ -37,11 +33,7 @@ proof fn plan_is_within_held(pool: Pool, plan: [Candidate]) {
   }
 
   prove every n in 0..=pool.buffers.id_limit() {
-    range_list(0, n).sum(i => if pool.slots.loans_of(BufferId(i)) > 0 {
-      pool.buffers.content(BufferId(i)).size
-    } else {
-      pool.visible_in(BufferId(i))
-    })
+    range_list(0, n).sum(i => pool.floor_in(BufferId(i), []))
         + range_list(0, n)
           .sum(i => if names(plan, BufferId(i)) { pool.waste_in(BufferId(i)) } else { 0 })
       <= range_list(0, n).sum(i => pool.buffers.content(BufferId(i)).size)
@@ -111,31 +103,6 @@ proof fn need_outlasts_making_room(before: Pool, after: Pool, slot: Int, at: Int
     == copied_by_write(after.buffers, has, at, size, [])
 
   same_shape_copies_the_same(before.buffers, had, [], after.buffers, has, [], at, size)
-}
-
-proof fn others_measure(
-  pool: Pool,
-  sightings: [Sighting],
-  others: [Sighting],
-  id: BufferId,
-  handles: [Handle],
-) {
-  spec size = pool.buffers.content(id).size
-
-  require is_survey_of(sightings, pool.slots, id)
-  require every sighting in others {
-    sightings.has(sighting) and every handle in handles { handle.slot != sighting.slot }
-  }
-
-  require every sighting in sightings {
-    others.has(sighting) or any handle in handles { handle.slot == sighting.slot }
-  }
-
-  claim every sighting in others { sighting.end <= size }
-  claim seen_below(others, size)
-    == range_list(0, size).count(at => pool.sees_without(id, at, handles))
-
-  prove every at in 0..size { is_seen(others, at) == pool.sees_without(id, at, handles) }
 }
 
 proof fn filter_keeps_the_order(sightings: [Sighting], is_kept: fn(Sighting) -> Bool) {

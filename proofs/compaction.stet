@@ -1,15 +1,27 @@
 // Lemmas for the claims in compaction.stet.
 part of slices
 
-proof fn survey_measures(pool: Pool, sightings: [Sighting], id: BufferId) {
+// `kept` is what's left of a buffer's group of sightings without those of the released handles.
+proof fn survey_measures(
+  pool: Pool,
+  id: BufferId,
+  group: [Sighting],
+  kept: [Sighting],
+  released: [Handle],
+) {
   spec size = pool.buffers.content(id).size
 
-  require is_survey_of(sightings, pool.slots, id)
+  require is_survey_of(group, pool.slots, id)
+  require every sighting in kept {
+    group.has(sighting) and not has_slot(released, sighting.slot)
+  }
 
-  claim every sighting in sightings { sighting.start < sighting.end <= size }
-  claim seen_below(sightings, size) == pool.visible_in(id)
+  require every sighting in group { kept.has(sighting) or has_slot(released, sighting.slot) }
 
-  prove every at in 0..size { is_seen(sightings, at) == pool.sees(id, at) }
+  claim every sighting in kept { sighting.start < sighting.end <= size }
+  claim seen_below(kept, size) == pool.visible_without(id, released)
+
+  prove every at in 0..size { is_seen(kept, at) == pool.sees(id, at, released) }
 }
 
 // Whether a buffer can be compacted as planned, with these sightings.
@@ -79,7 +91,7 @@ proof fn live_buffers_are_seen(pool: Pool, id: BufferId) {
 proof fn a_seen_byte_counts(pool: Pool, id: BufferId, at: Int) {
   spec positions = range_list(0, pool.buffers.content(id).size)
 
-  require 0 <= at < positions.size, pool.sees(id, at)
+  require 0 <= at < positions.size, pool.sees(id, at, [])
 
   claim pool.visible_in(id) > 0
 
