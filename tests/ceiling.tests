@@ -1,9 +1,7 @@
 // Checks what a pool does at its ceiling: when it makes room, how much, and when it refuses.
 import sim
 import slices { BelowFloor, Handle, NoRoom, OutOfRange, Pool, RoomMade }
-
-// No two bytes are the same if they're close together.
-fn pattern(size: Size) -> List<u8> { List.filled_by(size, at => u8(at % 251)) }
+import ./helpers { chunk_sizes, pattern }
 
 // Adopts `size` bytes, and keeps the first `kept` of them.
 fn adopt_and_trim(edit pool: Pool, size: Size, kept: Size) -> Handle {
@@ -292,10 +290,6 @@ test "a ceiling of zero admits only empty strings" {
   expect pool.copy_in("").size == 0
   expect pool.copy_in("x") fails NoRoom { need: 1, room: 0, .. }
   expect pool.handle_count() == 1
-}
-
-fn chunk_sizes(pool: Pool, handle: Handle) -> List<Int> {
-  pool.chunks(handle).map(chunk => chunk.size)
 }
 
 test "a write needs the blocks that it copies, and none once it's in place" {

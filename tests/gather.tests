@@ -1,13 +1,7 @@
 // Checks which strings gathering copies, what it lets go of, and what it needs under a ceiling.
 import sim
 import slices { Handle, NoRoom, Pool, RoomMade }
-
-// No two bytes are the same if they're close together.
-fn pattern(size: Size) -> List<u8> { List.filled_by(size, at => u8(at % 251)) }
-
-fn chunk_sizes(pool: Pool, handle: Handle) -> List<Int> {
-  pool.chunks(handle).map(chunk => chunk.size)
-}
+import ./helpers { chunk_sizes, pattern }
 
 // Makes a string of 15 bytes that came in two reads.
 fn request_line(edit pool: Pool) -> Handle {

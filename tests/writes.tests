@@ -1,12 +1,9 @@
 // Checks how much a write copies, in strings that are longer than a block.
 import sim
 import slices { Handle, NoRoom, OutOfRange, Pool, Savings }
+import ./helpers { chunk_sizes, pattern }
 
 const mebibyte = 1 << 20
-
-fn chunk_sizes(pool: Pool, handle: Handle) -> List<Int> {
-  pool.chunks(handle).map(chunk => chunk.size)
-}
 
 test "marking each record of a read before it's cut off doesn't copy the rest of the read" {
   var pool = Pool.new()
@@ -37,9 +34,6 @@ test "patching a shared body for each receiver copies one block for each" {
     expect chunk_sizes(pool, share) == [4096, 8_384_512] and pool.get(share, 3) == u8(receiver)
   }
 }
-
-// No two bytes are the same if they're close together, or a few whole blocks apart.
-fn pattern(size: Size) -> List<u8> { List.filled_by(size, at => u8(at % 251)) }
 
 test "the blocks that a write touches are copied together, and only once" {
   var pool = Pool.new()
