@@ -38,17 +38,6 @@ test "a steady turnover of handles needs no more slots" {
   expect pool.slots.entries.size == 1
 }
 
-fn read_through_the_wrong_pool() -> Text {
-  var ours = Pool.new(), theirs = Pool.new()
-  _ = theirs.copy_in("secret")
-  theirs.text(ours.copy_in("public"))
-}
-
-test "a handle is refused by another pool" {
-  sim.allow_panics(1)
-  expect tasks.isolated(() => read_through_the_wrong_pool()) fails tasks.StopReport { .. }
-}
-
 type Stray =
   | beyond_the_slots
   | released

@@ -18,7 +18,7 @@ test "the read loop gives up its oldest headers, and copies no read" {
   expect allocated < 50 * (read_size + 1000) + read_size
 }
 
-test "a read that could never fit is refused" {
+test "a read that can never fit is refused when there are no headers to give up" {
   var pool = Pool.new(), headers = Deque<Handle>()
   pool.set_ceiling(read_size - 1)
   expect keep_header(edit pool, edit headers, receive(0)) fails NoRoom {
