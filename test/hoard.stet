@@ -3,10 +3,10 @@
 // build reuses freed memory without returning it to the system.
 import io
 import slices { Handle, Pool }
+import ./ids { check_ids, read_and_keep_id }
 
 const rounds = 4
 const reads_per_round = 8192
-const read_size = 65_536
 const mebibyte = 1 << 20
 
 // Returns none on a system that has no /proc.
@@ -20,16 +20,6 @@ fn peak_resident_bytes() -> Int? {
   (line.words().get(1)?.to_int() else panic("VmHWM is a number of kB")) * 1024
 }
 
-fn id_of(number: Int) -> Text { number.zero_pad(20) }
-
-fn read_and_keep_id(edit pool: Pool, number: Int) -> Handle {
-  var buffer = List.filled(read_size, u8(1))
-  buffer[number..number + 20].copy_from(id_of(number))
-  var id = pool.adopt(take buffer)
-  pool.trim(edit id, number, number + 20)
-  id
-}
-
 fn main() {
   var pool = Pool.new(), ids = List<Handle>()
   for _ in 0..rounds {
@@ -39,10 +29,7 @@ fn main() {
     if pool.bytes_held() != 20 * ids.size { panic("only the ids should be held") }
   }
 
-  for number, id in ids {
-    if not pool.equals_bytes(id, id_of(number)) { panic("an id changed") }
-  }
-
+  check_ids(pool, ids)
   if peak_resident_bytes() is some(peak) {
     Console.print("resident memory peaked at {peak / mebibyte} MiB")
     if peak > 640 * mebibyte { panic("one round's memory wasn't reused by the next") }

@@ -1,20 +1,10 @@
 // Reads 1.3 GB under a ceiling of 16 MiB, and checks that making room stays practical, and that
 // a call which fits doesn't pay for the pool's other strings.
 import slices { Handle, Pool, RoomMade }
+import ./ids { check_ids, read_and_keep_id }
 
 const reads = 20_000
 const ceiling = 16_777_216
-
-fn id_of(number: Int) -> Text { number.zero_pad(20) }
-
-fn read_and_keep_id(edit pool: Pool, number: Int) -> Handle {
-  var buffer = List.filled(65_536, u8(1))
-  buffer[..20].copy_from(id_of(number))
-  var id = pool.adopt(take buffer)
-  if pool.bytes_held() > ceiling { panic("the pool is over its ceiling") }
-  pool.trim(edit id, 0, 20)
-  id
-}
 
 // Makes each kind of call that has a need. Going through 20,000 strings each time would take
 // minutes.
@@ -49,7 +39,5 @@ fn main() {
   }
 
   if pool.room_made() != expected { panic("the totals are wrong") }
-  for number, id in ids {
-    if not pool.equals_bytes(id, id_of(number)) { panic("an id changed") }
-  }
+  check_ids(pool, ids)
 }
