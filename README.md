@@ -256,11 +256,11 @@ run out of memory. The proofs also rely on the compiler to stop a handle from be
   isolated task is the exception above (tests/tasks.tests).
 - That a write copies just the blocks that it touches, and none of a piece that has its buffer to
   itself. Also what it allocates (tests/writes.tests), and that many small writes are quick
-  (test/many_writes.stet).
+  (bench/stalls.stet).
 - That a refused `adopt` hands back your list itself, and that a refusal copies nothing
   (tests/ceiling.tests and tests/read_loop.tests). Also that keeping 20 bytes of each large read
   under a ceiling is quick, and that a call which fits doesn't go through the other strings
-  (test/under_a_ceiling.stet).
+  (bench/stalls.stet).
 - That a pool with plenty of room seldom has to make it (tests/ceiling.tests), so that packets which
   are more than half full are quick too (bench/stalls.stet, which test/no_stalls.sh runs).
 - That the read loop above keeps the latest headers, loses none to a read that can never fit, and
@@ -269,7 +269,7 @@ run out of memory. The proofs also rely on the compiler to stop a handle from be
 - That `room_without` is the room that's left after a real release (tests/read_loop.tests).
 - That what a pool once held doesn't slow it now (tests/costs.tests and bench/stalls.stet).
 - That gathering copies a string just once (tests/gather.tests), and is quick for one of many pieces
-  (test/gather_many_pieces.stet).
+  (bench/stalls.stet).
 - That a join merges pieces which are adjacent.
 - What splitting, appending and compacting allocate, and that a string which gets shorter gives back
   the room for its pieces (tests/costs.tests). The pool's own count of that room is proved to stay

@@ -1,14 +1,51 @@
-// Sends a pool the kinds of traffic that could stall it at its ceiling, at their full size.
+// Every check of speed. Each gives a pool work that could stall it, at its full size, and checks
+// the answers too. test/no_stalls.sh runs them.
 import slices { Handle, Loan, NoRoom, Pool, RoomMade }
 import tasks
 import /demo/read_loop { keep_header, keep_headers }
+import /test/ids { check_ids, read_and_keep_id }
 
-// The limit stops a stall early, and doesn't count the time that other scripts take.
-fn must_be_quick<E: Copy>(name: Str, work: concurrent fn() fails E) fails E | tasks.StopReport {
+// The limit is on CPU time, so it stops a stall early, and leaves out what other scripts take.
+fn must_finish_in<E: Copy>(limit: Duration, name: Str, work: concurrent fn() fails E)
+    fails E | tasks.StopReport {
   Console.print("{name}:")
   start = Clock.monotonic()
-  tasks.isolated(limits: tasks.Limits { cpu: :total(8s) }, work)
+  tasks.isolated(limits: tasks.Limits { cpu: :total(limit) }, work)
   Console.print("  that took {Clock.monotonic() - start}")
+}
+
+fn write_all_over_a_share() {
+  size = 64 << 20
+  positions = List.filled_by(100_000, write => write * 1_000_003 % size)
+  var pool = Pool.new(), expected = List.filled(size, u8('.'))
+  body = pool.copy_in(expected)
+  var share = pool.share(body)
+  for at in positions { pool.write(edit share, at, "x") }
+
+  if pool.bytes_held() > 2 * size { panic("a block was copied more than once") }
+  if not pool.equals_bytes(body, expected) { panic("the first handle changed") }
+  for at in positions { expected[at] = 'x' }
+  if not pool.equals_bytes(share, expected) {
+    panic("the share doesn't have just what was written")
+  }
+}
+
+fn gather_many_pieces() {
+  var pool = Pool.new(), expected = ""
+  var message = pool.copy_in("")
+  for number in 0..100_000 {
+    bytes = number.zero_pad(10)
+    pool.append(edit message, pool.copy_in(bytes))
+    expected.add(bytes)
+  }
+
+  if pool.gather(edit message) != 1_000_000 { panic("gathering gave the wrong answer") }
+  if pool.bytes_held() != 1_000_000 or pool.usage().size != 1 {
+    panic("the pool should hold just one buffer, of the string's size")
+  }
+
+  if pool.chunks(message).count() != 1 { panic("the string isn't one chunk") }
+  if not pool.equals_bytes(message, expected) { panic("the string changed") }
 }
 
 fn pool_under(ceiling: Size) -> Pool {
@@ -32,6 +69,26 @@ fn check_totals(pool: Pool, held: Size, compacted: Int, copied: Int, freed: Int)
   expected = RoomMade { buffers_compacted: compacted, bytes_copied: copied, bytes_freed: freed }
   if pool.bytes_held() != held { panic("the pool holds {pool.bytes_held()} bytes") }
   if pool.room_made() != expected { panic("the totals are {pool.room_made()}") }
+}
+
+// Reads 1.3 GB, and then makes calls that fit. If each went through the 20,000 ids, they'd take
+// minutes.
+fn keep_every_id() {
+  ceiling: Size = 16 << 20
+  var pool = pool_under(ceiling)
+  ids = List.filled_by(20_000, number => read_and_keep_id(edit pool, number))
+  for _ in 0..100_000 {
+    word = pool.copy_in("heron")
+    var share = pool.share(word)
+    pool.write(edit share, 0, "ba")
+    pool.append(edit share, pool.adopt([1, 2, 3]))
+    pool.release(word)
+    pool.release(share)
+    pool.set_ceiling(ceiling)
+  }
+
+  check_totals(pool, held: 4_003_380, compacted: 19_945, copied: 398_900, freed: 1_306_716_620)
+  check_ids(pool, ids)
 }
 
 fn keep_every_packet() {
@@ -68,7 +125,7 @@ fn run_read_loop(reads: Int, fewest: Int, most: Int, size_of_read: fn(Int) -> Si
   check_headers(pool, headers, reads, size_of_read)
 }
 
-fn read_one_large_after_many_small() {
+fn read_large_after_small() {
   run_read_loop(400_001, 288_358 + 1, 393_216 + 1, n => if n < 400_000 { 40 } else { 1 << 20 })
 }
 
@@ -156,16 +213,19 @@ fn make_every_pass_after(hoard: Hoard) {
 }
 
 fn main() {
-  must_be_quick("packets that are more than half full", () => keep_every_packet())
-  must_be_quick("only the latest of those packets", () => keep_the_latest_packets())
-  must_be_quick("one large read after many small ones", () => read_one_large_after_many_small())
-  must_be_quick("a read loop that stays full", () => read_on_when_full())
-  must_be_quick("a read that can never fit", () => read_what_can_never_fit())
+  must_finish_in(1.5s, "many small writes to a shared string", () => write_all_over_a_share())
+  must_finish_in(1.5s, "gathering a string of many pieces", () => gather_many_pieces())
+  must_finish_in(1.5s, "an id from each large read, and calls that fit", () => keep_every_id())
+  must_finish_in(8s, "packets that are more than half full", () => keep_every_packet())
+  must_finish_in(8s, "only the latest of those packets", () => keep_the_latest_packets())
+  must_finish_in(8s, "a large read after many small ones", () => read_large_after_small())
+  must_finish_in(8s, "a read loop that stays full", () => read_on_when_full())
+  must_finish_in(8s, "a read that can never fit", () => read_what_can_never_fit())
   for prelude in Prelude.all {
-    must_be_quick("large reads after {prelude}", () => keep_ids_after(prelude))
+    must_finish_in(8s, "large reads after {prelude}", () => keep_ids_after(prelude))
   }
 
   for hoard in Hoard.all {
-    must_be_quick("every pass after a million {hoard}", () => make_every_pass_after(hoard))
+    must_finish_in(8s, "every pass after a million {hoard}", () => make_every_pass_after(hoard))
   }
 }

@@ -1,5 +1,5 @@
 #!/bin/sh
-# Runs bench/stalls.stet, which fails if any of its traffic is slow. It's built here, and not run
+# Runs bench/stalls.stet, which fails if any of its work is slow. It's built here, and not run
 # as a script itself, because those aren't optimized.
 set -eu
 mkdir -p tmp/no_stalls
