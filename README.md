@@ -151,12 +151,12 @@ buffers. `handle.size` is its length. Everything else is a method of the pool.
 Cutting and joining take time for each piece that they share, move or drop, and none for each byte.
 A split or an `append` moves only the side that has fewer pieces.
 
-A write finds its place by a binary search. In a piece that has its buffer to itself, it then just
+A write finds its position by a binary search. In a piece that has its buffer to itself, it then just
 overwrites. In a shared one, it first copies the blocks that it touches: 4,096 bytes each, counted
 from the piece's own start. The copy has a buffer to itself, so the next write there is in place.
 What lies before and after it stays shared, even if only with the rest of the same string.
 
-So a write can add two pieces to its string. To make room, it shifts the pieces on the side that has
+So a write can add two pieces to its string. To insert them, it shifts the pieces on the side that has
 fewer, at about 3 ns each. That only matters for scattered writes to a string of some 100,000 pieces
 or more, and working from either end avoids it. 100,000 writes of a byte, all over a shared 64 MiB,
 take 0.2 s.
@@ -272,7 +272,7 @@ run out of memory. The proofs also rely on the compiler to stop a handle from be
   (bench/stalls.stet).
 - That a join merges pieces which are adjacent.
 - What splitting, appending and compacting allocate, and that a string which gets shorter gives back
-  the room for its pieces (tests/costs.tests). The pool's own count of that room is proved to stay
+  the capacity for its pieces (tests/costs.tests). The pool's own count of that capacity is proved to stay
   within four times the pieces.
 - That a pool never refuses a handle of its own, and the wording of messages.
 - That freed memory is really reused, over 2 GiB of reads (test/hoard.stet).

@@ -83,7 +83,8 @@ internal fn Buffers.new() -> Buffers {
   Buffers {}
 }
 
-// How many buffers are alive. Each has a place below this, until a buffer is added or freed.
+// How many buffers are alive. Each has a place in the roster below this, which may change when a
+// buffer is added or freed.
 internal fn Buffers.count(self) -> Size { @roster.count }
 
 internal fn Buffers.id_at(self, place: Int) -> BufferId {
@@ -200,7 +201,7 @@ internal fn Buffers.release(edit self, id: BufferId) {
   }
 }
 
-// Moves a piece to a new buffer of just its size, and returns the piece to use in its place.
+// Moves a piece to a new buffer of just its size, and returns the piece to use instead.
 internal fn Buffers.unshare(edit self, piece: Piece) -> Piece {
   proved require @holds(piece)
 

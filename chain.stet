@@ -2,9 +2,9 @@
 // looks inside a chain, and it knows nothing of buffers.
 part of rope
 
-// A deque keeps room for the most links that it has had, and doesn't reveal how many that is. So
-// `room` keeps count.
-type Chain { links: Deque<Link>, room: Size }
+// A deque keeps memory for the most links that it has had, and doesn't reveal how many that is. So
+// `capacity` keeps count.
+type Chain { links: Deque<Link>, capacity: Size }
 
 // Positions count bytes from an arbitrary origin, so that either end of a chain can change without
 // renumbering the rest. Only their differences matter, so they wrap, as TCP's sequence numbers do.
@@ -58,7 +58,7 @@ internal fn Rope.size(self) -> Int {
 internal fn Rope.locate(self, at: Size) -> (Size, Size) {
   proved require @is_sound() and at <= size_of(@pieces()) <= max_size
 
-  claim if at < size_of(@pieces()) { is_place(@pieces(), at, result.0, result.1) }
+  claim if at < size_of(@pieces()) { is_location(@pieces(), at, result.0, result.1) }
 
   :chain(Chain { links, .. }) = self else return (0, at)
   origin = links[0].position
@@ -131,10 +131,10 @@ fn Rope.replace_with_two(edit self, index: Size, first: Piece, second: Piece) {
 
   claim @is_sound() and @pieces() == had[..index] + [first, second] + had[index + 1..]
 
-  if edit self is :chain(Chain { links, room }) {
+  if edit self is :chain(Chain { links, capacity }) {
     links[index].piece = first
     links.insert(index + 1, Link { position: links[index].end(), piece: second })
-    room = max(room, links.size)
+    capacity = max(capacity, links.size)
   } else {
     self = pair(first, second)
   }
@@ -148,9 +148,9 @@ fn Rope.push_front(edit self, piece: Piece) {
   match edit self {
     :empty => self = :single(piece)
     :single(second) => self = pair(piece, second)
-    :chain(Chain { links, room }) => {
+    :chain(Chain { links, capacity }) => {
       links.push_front(Link { position: links[0].position -% piece.size, piece })
-      room = max(room, links.size)
+      capacity = max(capacity, links.size)
     }
   }
 }
@@ -163,9 +163,9 @@ fn Rope.push_back(edit self, piece: Piece) {
   match edit self {
     :empty => self = :single(piece)
     :single(first) => self = pair(first, piece)
-    :chain(Chain { links, room }) => {
+    :chain(Chain { links, capacity }) => {
       links.push_back(Link { position: links[links.size - 1].end(), piece })
-      room = max(room, links.size)
+      capacity = max(capacity, links.size)
     }
   }
 }
@@ -177,7 +177,7 @@ fn Rope.pop_front(edit self) {
 
   if edit self is :chain(chain) {
     chain.links.pop_front()
-    if chain.links.size == 1 { self = :single(chain.links[0].piece) } else { chain.shed_room() }
+    if chain.links.size == 1 { self = :single(chain.links[0].piece) } else { chain.shed_capacity() }
   } else {
     self = :empty
   }
@@ -190,17 +190,17 @@ fn Rope.pop_back(edit self) {
 
   if edit self is :chain(chain) {
     chain.links.pop_back()
-    if chain.links.size == 1 { self = :single(chain.links[0].piece) } else { chain.shed_room() }
+    if chain.links.size == 1 { self = :single(chain.links[0].piece) } else { chain.shed_capacity() }
   } else {
     self = :empty
   }
 }
 
-// Waits until most of the room is spare, so that moving the links costs a constant for each pop.
-fn Chain.shed_room(edit self) {
-  if @room > 4 * @links.size {
+// Waits until most of the capacity is unused, so that moving links costs a constant for each pop.
+fn Chain.shed_capacity(edit self) {
+  if @capacity > 4 * @links.size {
     @links.shrink_to_fit()
-    @room = @links.size
+    @capacity = @links.size
   }
 }
 
@@ -212,7 +212,7 @@ fn pair(first: Piece, second: Piece) -> Rope {
     Link { position: first.size, piece: second },
   ]
 
-  :chain(Box.of(Chain { links: Deque.of(links), room: 2 }))
+  :chain(Box.of(Chain { links: Deque.of(links), capacity: 2 }))
 }
 
 // The claims above are written in terms of these definitions, which are never compiled.
@@ -228,14 +228,14 @@ internal spec fn Rope.pieces(self) -> [Piece] {
 // Whether each link of a chain starts where the one before it ends, and the chain's memory is in
 // proportion to the pieces that it has now, however many it once had.
 internal spec fn Rope.is_sound(self) -> Bool {
-  :chain(Chain { links, room }) = self else return true
+  :chain(Chain { links, capacity }) = self else return true
   items = links.items()
-  2 <= items.size <= room <= 4 * items.size
+  2 <= items.size <= capacity <= 4 * items.size
     and every i in 1..items.size { items[i].position == items[i - 1].end() }
 }
 
 // Whether the byte at a position is at this offset in the piece that has this index.
-internal spec fn is_place(pieces: [Piece], at: Int, index: Int, offset: Int) -> Bool {
+internal spec fn is_location(pieces: [Piece], at: Int, index: Int, offset: Int) -> Bool {
   0 <= index < pieces.size
     and 0 <= offset < pieces[index].size
     and size_of(pieces[..index]) + offset == at

@@ -74,7 +74,7 @@ pub fn Pool.compact(edit self, allowance: Size) -> Savings {
   claim result.bytes_copied == @total_for_moved(old self, id => (old self).visible_in(id))
   claim result.buffers_compacted == @total_for_moved(old self, _ => 1)
 
-  // A buffer is only passed over if those that are at least as good left no room for it.
+  // A buffer is only passed over if those that are at least as good left too little allowance.
   claim every id: BufferId {
     if (old self).is_worth_moving(id) and not @moved(old self, id) {
       @copied_ahead_of(old self, id) + (old self).visible_in(id) > allowance

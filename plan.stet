@@ -12,8 +12,8 @@ internal fn choose(candidates: [Candidate], allowance: Size) -> List<Candidate> 
   // No buffer is taken twice.
   claim if are_distinct(candidates) { are_distinct(result) }
 
-  // A buffer never loses its place to a worse one. It's only left out if the chosen buffers that
-  // are at least as good leave no room for it.
+  // A buffer never loses out to a worse one. It's only left out if the chosen buffers that are at
+  // least as good leave too little of the allowance for it.
   claim every candidate in candidates {
     result.has(candidate) or spent_ahead_of(candidate, result) + candidate.cost > allowance
   }

@@ -27,7 +27,7 @@ internal fn Rope.slice(self, edit buffers: Buffers, start: Size, size: Size) -> 
     invariant buffers.only_freed_since(old buffers)
     invariant every piece in sliced.pieces() { (old buffers).holds(piece) }
     invariant (old buffers).string(sliced.pieces()) == whole[start..start + size - left]
-    invariant if left > 0 { is_place(@pieces(), start + size - left, index, offset) }
+    invariant if left > 0 { is_location(@pieces(), start + size - left, index, offset) }
 
     source = @piece(index)
     piece = source.part(offset, min(source.size - offset, left))

@@ -215,7 +215,7 @@ test "a write isn't seen through any other handle" {
   expect (pool.text(word), pool.text(twin), pool.text(tail)) == ("baron", "heron", "ran")
 }
 
-test "a write to a string that repeats its own bytes changes only one place" {
+test "a write to a string that repeats its own bytes changes only one of the repeats" {
   var pool = Pool.new()
   half = pool.copy_in("murk")
   var twice = pool.join(half, half)

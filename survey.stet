@@ -37,7 +37,7 @@ internal fn Survey.new(buffers: Buffers, slots: Slots) -> Survey {
 
       spec (old_sightings, old_bounds) = (sightings, bounds)
       piece = rope.piece(index)
-      proof piece_has_room(slots, turn, index)
+      proof piece_is_counted(slots, turn, index)
       edit bound = bounds[buffers.place_of(piece.buffer)]
       bound -= 1
       sighting = Sighting { start: piece.start, end: piece.end(), slot, index }

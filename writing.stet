@@ -37,7 +37,7 @@ internal fn Rope.write(edit self, edit buffers: Buffers, at: Size, bytes: [u8]) 
     invariant done >= 0 and rest == bytes[done..] and size_of(@pieces()) == size_of(had)
     invariant @is_valid(buffers) and buffers.exchanged(old buffers, had, @pieces())
     invariant buffers.string(@pieces()) == overwritten(whole, at, bytes[..done])
-    invariant if not rest.is_empty() { is_place(@pieces(), at + done, index, offset) }
+    invariant if not rest.is_empty() { is_location(@pieces(), at + done, index, offset) }
     invariant if done == 0 { buffers.bytes_held == old buffers.bytes_held } else { offset == 0 }
 
     // Only the first and the last block can have bytes that aren't written.
@@ -91,7 +91,7 @@ internal fn Rope.write_need(self, buffers: Buffers, at: Size, size: Size) -> Siz
   proof earlier_pieces_are_skipped(buffers, @pieces(), at, size, index, offset)
   while left > 0 {
     invariant 0 <= left <= size and 0 <= index <= @pieces().size
-    invariant if left > 0 { is_place(@pieces(), at + size - left, index, offset) }
+    invariant if left > 0 { is_location(@pieces(), at + size - left, index, offset) }
     invariant 0 <= need <= size_of(@pieces()[..index]) and departed.size <= index
     invariant if left > 0 {
       every id: BufferId { (departures.get(id) else 0) == departed.count_of(id) }
@@ -145,7 +145,7 @@ fn Rope.copy_blocks(
   claim has_copied_blocks(old buffers, buffers, had[index], offset, size)
   claim if offset + size == had[index].size { @pieces()[result.0 + 1..] == had[index + 1..] }
   claim @has_the_string_of(buffers, old self, old buffers)
-  claim is_place(@pieces(), size_of(had[..index]) + offset, result.0, result.1)
+  claim is_location(@pieces(), size_of(had[..index]) + offset, result.0, result.1)
   claim buffers.reference_count(@pieces()[result.0].buffer) == 1
   claim buffers.bytes_held <= old buffers.bytes_held + @pieces()[result.0].size
 

@@ -12,7 +12,7 @@ fn time<E>(name: Str, count: Int, work: fn() -> Int fails E) fails E {
   Console.print("{name.pad_end(44)} {elapsed.ms()} ms, {each_ns.to_fixed(1)} ns each ({answer})")
 }
 
-// Keeps 20-byte slices, at random places, of each of many buffers.
+// Keeps 20-byte slices, at random positions, of each of many buffers.
 fn hoard(edit pool: Pool, buffers: Int, buffer_size: Int, slices_each: Int) -> List<Handle> {
   var rng = random.new(1), kept = List<Handle>()
   for _ in 0..buffers {

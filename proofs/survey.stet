@@ -46,7 +46,7 @@ spec fn pieces_before(turn: Int, index: Int, slots: Slots, id: BufferId) -> Int 
     + pieces_in(slots.pieces(slot_at(slots, turn)).first_items(max(index, 0)), id)
 }
 
-// Whether each group has the pieces from this turn and index on, and just room for those before.
+// Whether each group has the pieces from this turn and index on, and a gap for just those before.
 spec fn are_filled_from(
   turn: Int,
   index: Int,
@@ -94,7 +94,7 @@ proof fn next_turn(
   claim are_filled_from(turn, end, sightings, bounds, ends, buffers, slots)
 }
 
-proof fn piece_has_room(slots: Slots, turn: Int, index: Int) {
+proof fn piece_is_counted(slots: Slots, turn: Int, index: Int) {
   spec pieces = slots.pieces(slot_at(slots, turn))
 
   require 0 <= index < pieces.size

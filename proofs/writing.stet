@@ -43,7 +43,7 @@ proof fn earlier_pieces_are_skipped(
   index: Int,
   offset: Int,
 ) {
-  require size == 0 or is_place(pieces, at, index, offset), 0 <= index <= pieces.size
+  require size == 0 or is_location(pieces, at, index, offset), 0 <= index <= pieces.size
 
   claim copied_by_write(buffers, pieces, at, size, [])
     == copied_by_write(buffers, pieces[index..], offset, size, [])
