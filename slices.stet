@@ -192,14 +192,7 @@ pub fn Pool.split_to(edit self, edit handle: Handle, at: Int) -> Handle fails Ou
   claim @handles_gained(old self) == Int(succeeds)
 
   check_range(handle, 0, at)
-  slot = @slot_of(handle)
-  proof slots_are_backed(self, slot, no_slot)
-  edit rope = @slots.entries[slot].rope
-  back = rope.split_off(edit @buffers, at)
-  proof others_are_unchanged(old self, @buffers, slot, no_slot, rope.pieces() + back.pieces())
-  front = replace(edit rope, take back)
-  handle.size -= at
-  Handle { pool_id: @id, slot: @slots.add(:handle, take front), size: at }
+  @split(edit handle, at, returned: :front)
 }
 
 // Cuts a string in two. Returns the bytes from `at` on, and leaves the rest in `handle`.
@@ -217,14 +210,7 @@ pub fn Pool.split_off(edit self, edit handle: Handle, at: Int) -> Handle fails O
   claim @handles_gained(old self) == Int(succeeds)
 
   check_range(handle, at, handle.size)
-  slot = @slot_of(handle)
-  proof slots_are_backed(self, slot, no_slot)
-  edit rope = @slots.entries[slot].rope
-  back = rope.split_off(edit @buffers, at)
-  proof others_are_unchanged(old self, @buffers, slot, no_slot, rope.pieces() + back.pieces())
-  size = handle.size - at
-  handle.size = at
-  Handle { pool_id: @id, slot: @slots.add(:handle, take back), size }
+  @split(edit handle, at, returned: :back)
 }
 
 // Adds `back` to the end of `handle`, and uses it up.
@@ -510,6 +496,23 @@ fn Pool.share_part(edit self, handle: Handle, start: Size, size: Size) -> Handle
   rope = @slots.entries[slot].rope.slice(edit @buffers, start, size)
   proof others_are_unchanged(old self, @buffers, no_slot, no_slot, rope.pieces())
   Handle { pool_id: @id, slot: @slots.add(:handle, take rope), size }
+}
+
+type Side = front | back
+
+// Cuts a string in two. Returns one side, and leaves the other in `handle`.
+inline fn Pool.split(edit self, edit handle: Handle, at: Size, returned: Side) -> Handle {
+  proved require at <= handle.size
+
+  slot = @slot_of(handle)
+  proof slots_are_backed(self, slot, no_slot)
+  edit kept = @slots.entries[slot].rope
+  var cut = kept.split_off(edit @buffers, at)
+  proof others_are_unchanged(old self, @buffers, slot, no_slot, kept.pieces() + cut.pieces())
+  if returned == :front { swap(edit kept, edit cut) }
+  size = if returned == :front { at } else { handle.size - at }
+  handle.size -= size
+  Handle { pool_id: @id, slot: @slots.add(:handle, take cut), size }
 }
 
 // The id isn't enough, since two pools may draw the same one, as they do from a seeded Random. A
