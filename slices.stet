@@ -228,10 +228,14 @@ pub fn Pool.append(edit self, edit handle: Handle, take back: Handle) {
   @slots.entries[slot].rope.append(edit @buffers, take rope)
   handle.size = size
   proof others_are_unchanged(old self, @buffers, slot, back_slot, @slots.pieces(slot))
+
+  // The lemma is about the old slots, so these two steps say what has become of them. Without them
+  // the proof takes a long search, which a user's project may not repeat (slow/short_proofs.sh).
   prove every other in 0..@slots.entries.size {
     other == slot or other == back_slot or @slots.pieces(other) == (old self).slots.pieces(other)
   }
 
+  // The slot that `back` had is vacant.
   prove @slots.pieces(back_slot).is_empty()
 }
 
@@ -358,6 +362,7 @@ pub fn Pool.compare(self, a: Handle, b: Handle) -> Order {
 pub fn Pool.equals(self, a: Handle, b: Handle) -> Bool {
   claim result == (@bytes_of(a) == @bytes_of(b))
 
+  // These refuse a handle of another pool, even if the sizes differ and `compare` isn't called.
   _ = @slot_of(a)
   _ = @slot_of(b)
   proof slots_are_backed(self, a.slot, no_slot)
