@@ -103,18 +103,6 @@ internal fn Buffers.place_of(self, id: BufferId) -> Size {
   @roster.place_of(Int(id))
 }
 
-// The buffers that are alive.
-internal fn Buffers.ids(self) -> List<BufferId> {
-  claim every id in result { @reference_count(id) > 0 }
-  claim every id: BufferId {
-    if @reference_count(id) > 0 { result.has(id) }
-  }
-
-  claim result.all_distinct(id => id)
-
-  @roster.in_use().map(id => BufferId(id))
-}
-
 internal fn Buffers.bytes(self, id: BufferId) -> [u8] {
   proved require @has_entry(id)
 
@@ -286,6 +274,18 @@ internal spec fn Buffers.place(self, id: BufferId) -> Int { @roster.place(Int(id
 // The buffer at a place, or else an id that has no entry.
 internal spec fn Buffers.occupant(self, place: Int) -> BufferId {
   BufferId(if 0 <= place < @roster.count { @roster.members()[place] } else { -1 })
+}
+
+// The buffers that are alive, in the order of their places.
+internal spec fn Buffers.ids(self) -> [BufferId] {
+  claim every id in result { @reference_count(id) > 0 }
+  claim every id: BufferId {
+    if @reference_count(id) > 0 { result.has(id) }
+  }
+
+  claim result.all_distinct(id => id)
+
+  @roster.members().map(id => BufferId(id))
 }
 
 internal spec fn Buffers.has_the_places_of(self, before: Buffers) -> Bool {

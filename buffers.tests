@@ -4,10 +4,10 @@ test "a buffer lives until its last reference goes" {
   buffers.retain(piece.buffer)
   buffers.release(piece.buffer)
   expect buffers.view(Piece { ..piece, start: 1, size: 2 }) == [2, 3]
-  expect buffers.bytes_held == 3 and buffers.ids().size == 1
+  expect buffers.bytes_held == 3 and buffers.count() == 1
 
   buffers.release(piece.buffer)
-  expect buffers.bytes_held == 0 and buffers.ids().is_empty()
+  expect buffers.bytes_held == 0 and buffers.count() == 0
   expect buffers.entries[0].storage.bytes().is_empty()
 }
 

@@ -14,7 +14,7 @@ pub fn Pool.usage(self) -> List<BufferUsage> {
   List.filled_by(@buffers.count(), place => @measure(survey, place))
 }
 
-// How many of the bytes held can be seen. The rest is what compaction could free.
+// How many of the bytes held can be seen. Compaction could free the rest, except in lent buffers.
 pub fn Pool.bytes_visible(self) -> Size {
   claim result == @total(id => @visible_in(id))
 

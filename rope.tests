@@ -26,7 +26,7 @@ test "every range can be sliced out, or left by dropping the rest" {
 
   rope.release(edit buffers)
   sliced.release(edit buffers)
-  expect buffers.ids().is_empty()
+  expect buffers.count() == 0
 }
 
 test "a rope that's cut anywhere and joined again has its old pieces" {
@@ -40,7 +40,7 @@ test "a rope that's cut anywhere and joined again has its old pieces" {
   expect rope.locate(4) == (2, 1)
 
   rope.release(edit buffers)
-  expect buffers.ids().is_empty()
+  expect buffers.count() == 0
 }
 
 // No generated test would stream this many bytes, so it starts just short of the limit.

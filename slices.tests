@@ -23,7 +23,7 @@ test "a handle reads back its bytes, and releasing it frees them" {
 test "an empty string has no chunks and no buffer" {
   var pool = Pool.new()
   empty = pool.adopt([])
-  expect pool.chunks(empty).count() == 0 and pool.buffers.ids().is_empty()
+  expect pool.chunks(empty).count() == 0 and pool.buffers.count() == 0
 }
 
 test "adopting a buffer doesn't copy it" {
