@@ -36,3 +36,10 @@ pub fn keep_header(edit pool: Pool, edit headers: Deque<Handle>, take buffer: Li
     return
   }
 }
+
+fn main() {
+  var pool = Pool.new()
+  pool.set_ceiling(1 << 20)
+  headers = keep_headers(edit pool, 2000, _ => List.filled(65_536, u8('x')))
+  Console.print("kept {headers.size} headers in {pool.bytes_held()} bytes")
+}

@@ -5,10 +5,10 @@
 new_project
 with_empty_cache passes stet prove deps
 
-awk '/^```$/ { exit } is_code; /^```stet$/ { is_code = 1 }' "$package/README.md" > "$work/first.stet"
-released_prints "$work/first.stet" '20 of 65536
-freed 65,516 bytes by copying 20 from 1 buffer
-xxxxxxxxxxxxxxxxxxxx'
+for number in 1 2; do
+  readme_block stet $number > "$work/readme.stet"
+  released_prints "$work/readme.stet" "$(readme_block text $number)"
+done
 
 released_prints "$package/demo/claims/compacts.stet" 20
 released_prints "$package/demo/claims/every_call.stet" ''

@@ -1,11 +1,15 @@
 #!/bin/sh
-# People copy README.md's read loop, so this checks that it's the one which the tests run.
-set -eu
+# People copy README.md's programs, so this checks that each prints what's shown, and that the read
+# loop is the one which the tests run.
+. test/added/project.sh
 mkdir -p tmp/readme
-trap 'rm -r tmp/readme' EXIT
+trap 'rm -rf "$work" "$package/tmp/readme"' EXIT
 
-start='^\/\/ Keeps the first 1,000 bytes'
-sed -n "/$start/,/^\`\`\`/p" README.md | sed '$d' > tmp/readme/shown.txt
-sed -n "/$start/,\$p" demo/read_loop.stet > tmp/readme/tested.txt
-test -s tmp/readme/shown.txt
-diff tmp/readme/shown.txt tmp/readme/tested.txt
+for number in 1 2; do
+  program=tmp/readme/program_$number.stet
+  readme_block stet $number | sed 's,^import local/slices ,import slices ,' > $program
+  stet run $program > tmp/readme/printed.txt
+  readme_block text $number | diff - tmp/readme/printed.txt
+done
+
+sed 1d demo/read_loop.stet | diff - tmp/readme/program_2.stet

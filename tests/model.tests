@@ -24,8 +24,8 @@ type Step =
   | set_ceiling(Pick)
   | remove_ceiling
 
-// A byte of the model knows where NOTES.md says that it lies, so the model can work out each
-// buffer's usage without asking the pool.
+// A byte of the model knows where README.md and NOTES.md say that it lies, so the model can work
+// out each buffer's usage without asking the pool.
 data Cell { value: u8, buffer: Int, offset: Int, starts_piece: Bool }
 
 type World {

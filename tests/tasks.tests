@@ -58,7 +58,7 @@ fn copies_made() -> (Int, Int) {
   (lending / buffer_size, writing / buffer_size)
 }
 
-// Stet copies a value into or out of a Frozen there, which NOTES.md allows.
+// Stet copies a value into or out of a Frozen there, as README.md says under Limits.
 test "in an isolated task, only the first loan and the first write after it copy a buffer" {
   expect copies_made() == (0, 0)
   expect tasks.isolated(() => copies_made()) == (1, 1)
@@ -87,7 +87,7 @@ fn send_with_a_bug(loan: Loan) {
   if send(loan) == "heron" { panic("a bug in the request") }
 }
 
-// `must finish` doesn't cover a panic, and there's no release by id (NOTES.md).
+// `must finish` doesn't cover a panic, and there's no release by id (README.md).
 test "a loan that dies with its task keeps its buffer" with Words = Cache { pool: Pool.new() } {
   sim.allow_panics(1)
   expect tasks.isolated(() => {

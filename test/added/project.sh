@@ -38,3 +38,11 @@ released_prints() {
     exit 1
   fi
 }
+
+# Prints the block of README.md that's number $2 among those in language $1.
+readme_block() {
+  awk -v fence="\`\`\`$1" -v number="$2" '
+    /^```/ { is_wanted = $0 == fence && ++seen == number; next }
+    is_wanted
+  ' "$package/README.md"
+}
